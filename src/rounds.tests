@@ -1,0 +1,73 @@
+import sim
+import ./fake_judges { FakeJudges, Move }
+
+with Judges = FakeJudges {}
+
+const review = Ballot { run: "r1", performance: "dive-7", round: :review }
+
+// Runs a round with a judge for each script, and returns their marks and how long it took.
+fn play(scripts: [List<Move>], time_allowed: Duration) -> (List<Mark>, Duration) {
+  sim.set_max_delay(0ms)
+  judges = List.filled_by(scripts.size, seat => "judge {seat}")
+  for seat, moves in scripts { Judges.script(judges[seat], :review, moves) }
+
+  start = Clock.monotonic()
+  entries = gather(judges, review, time_allowed)
+  (entries.map(entry => entry.mark), Clock.monotonic() - start)
+}
+
+test "the judges are asked at once, and the round ends with the last score" {
+  expect play([[:slow(2000, 7)], [:slow(1000, 8)], [:slow(2000, 9)]], 30s)
+    == ([:scored(7), :scored(8), :scored(9)], 2s)
+}
+
+test "a judge who can't be reached or isn't ready is asked again" {
+  (marks, took) = play([[:down, :down, :down, :score(7)], [:not_ready, :score(8)]], 30s)
+  expect marks == [:scored(7), :scored(8)] and took < 1s
+}
+
+test "a judge who has scored isn't asked again" {
+  expect play([[:score(7), :score(1)], [:slow(2000, 8)]], 30s).0 == [:scored(7), :scored(8)]
+  expect Judges.ask.calls.size == 2
+}
+
+test "retries are paced, and go on until the deadline" {
+  expect play([[:down]], 10s) == ([:missing(:unreachable("refused"))], 10s)
+  expect 20 <= Judges.ask.calls.size <= 43
+}
+
+test "a silent judge holds up nobody, and is given up at the deadline" {
+  expect play([[:silent], [:score(8)]], 30s) == ([:missing(:no_answer), :scored(8)], 30s)
+}
+
+test "a request that's never answered is replaced" {
+  expect play([[:silent, :score(7)]], 5s).0 == [:scored(7)]
+}
+
+test "a judge who is slow to answer every request still gets through" {
+  expect play([[:slow(10_000, 7)]], 30s).0 == [:scored(7)]
+}
+
+test "a score counts just before the deadline, and not at it or after it" {
+  expect play([[:slow(1999, 7)], [:slow(2000, 8)], [:slow(2001, 9)]], 2s)
+    == ([:scored(7), :missing(:no_answer), :missing(:no_answer)], 2s)
+}
+
+test "a first-round score is turned away from a review, and its judge can still score" {
+  expect play([[:first_round_score(1)], [:first_round_score(1), :score(8)]], 5s).0
+    == [:missing(:rejected(:other_ballot)), :scored(8)]
+}
+
+test "a judge can't score again from another seat" {
+  expect play([[:score(7)], [:signed_by("judge 0", 7)]], 5s).0
+    == [:scored(7), :missing(:rejected(:other_judge))]
+}
+
+test "an interrupted round ends at once, and gives no entries" {
+  start = Clock.monotonic()
+  expect tasks.cancel_when(
+    () => play([[:score(7)], [:silent], [:down]], 30s),
+    () => { _ = tasks.sleep(1s) },
+  ) fails Interrupted {}
+  expect Clock.monotonic() - start < 1100ms
+}
