@@ -1,0 +1,109 @@
+// Judging one performance: a first round, and one review if the panel disagrees too widely.
+import ./ballots { Ballot, Reply, Round }
+import ./rounds { Entry, Judges }
+import ./scoring { Score, Summary }
+
+pub type Panel = List<Text> where has_no_repeats(it)
+pub type Quorum = Int where it >= scoring.fewest_scores
+
+// What the head judge has decided. Each round gets the whole of `time_allowed`.
+pub data Terms { panel: Panel, time_allowed: Duration, max_spread: Score, min_scores: Quorum }
+
+pub type Verdict = agreed(Summary) | too_wide(Summary) | too_few
+
+// How one round ended. A review that's `too_wide` is the result that's flagged for the head judge.
+pub data Outcome { round: Round, entries: List<Entry>, verdict: Verdict }
+
+pub fn has_no_repeats(names: [Text]) -> Bool {
+  every later in 0..names.size {
+    every earlier in 0..later { names[earlier] != names[later] }
+  }
+}
+
+// Returns the outcome of the last round that was held. `announce_review` is given the first round's
+// outcome just before a review opens.
+pub fn judge_performance(
+  terms: Terms,
+  run: Str,
+  performance: Str,
+  announce_review: fn(Outcome),
+) -> Outcome {
+  // There's at most one review, and only after a first round whose spread was too wide.
+  claim hold_round.calls.size <= 2
+  claim before hold_round(_, ballot) {
+    if ballot.round is :first {
+      hold_round never called
+    } else {
+      last hold_round returned first and first.round is :first and first.verdict is :too_wide(_)
+    }
+  }
+
+  // A first round that's too wide is never the last word, and a review always is.
+  claim if succeeds and result.round is :first { result.verdict is not :too_wide(_) }
+  claim if succeeds { last hold_round returned outcome and outcome == result }
+  claim if succeeds { hold_round never failed }
+
+  // The verdict follows from the result's entries alone. Each judge has one entry, and each score
+  // there is one that its judge sent on the ballot of the result's own round.
+  claim if succeeds {
+    follows_from(result.verdict, scores_in(result.entries), terms)
+  }
+
+  claim if succeeds { result.entries.map(entry => entry.judge) == terms.panel }
+  claim if succeeds {
+    every entry in result.entries {
+      if entry.mark is :scored(score) {
+        any Judges.ask(_, _) returned answer {
+          answer is :replied(reply)
+            and reply.judge == entry.judge
+            and reply.score == score
+            and reply.ballot.run == run
+            and reply.ballot.performance == performance
+            and reply.ballot.round == result.round
+        }
+      }
+    }
+  }
+
+  opening = hold_round(terms, Ballot { run, performance, round: :first })
+  if opening.verdict is not :too_wide(_) { return opening }
+
+  announce_review(opening)
+  hold_round(terms, Ballot { run, performance, round: :review })
+}
+
+fn hold_round(terms: Terms, ballot: Ballot) -> Outcome {
+  entries = rounds.gather(terms.panel, ballot, terms.time_allowed)
+  verdict = decide(scores_in(entries), terms)
+  Outcome { round: ballot.round, entries, verdict }
+}
+
+pub fn scores_in(entries: [Entry]) -> List<Score> {
+  // Each score is taken as often as it was entered.
+  claim every score: Score {
+    result.count(taken => taken == score) == entries.count(entry => entry.mark == :scored(score))
+  }
+
+  entries.filter_map(entry => if entry.mark is :scored(score) { score } else { none })
+}
+
+spec fn follows_from(verdict: Verdict, scores: [Score], terms: Terms) -> Bool {
+  match verdict {
+    :too_few => scores.size < terms.min_scores
+    :agreed(summary) => scores.size >= terms.min_scores
+      and scoring.is_summary_of(summary, scores)
+      and summary.spread <= terms.max_spread
+    :too_wide(summary) => scores.size >= terms.min_scores
+      and scoring.is_summary_of(summary, scores)
+      and summary.spread > terms.max_spread
+  }
+}
+
+fn decide(scores: [Score], terms: Terms) -> Verdict {
+  claim follows_from(result, scores, terms)
+
+  if scores.size < terms.min_scores { return :too_few }
+
+  summary = scoring.summarize(scores)
+  if summary.spread > terms.max_spread { :too_wide(summary) } else { :agreed(summary) }
+}
