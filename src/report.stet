@@ -1,0 +1,62 @@
+// What the head judge reads.
+import ./ballots { Round }
+import ./contest { Outcome, Terms }
+import ./rounds { Mark, Problem }
+import ./scoring { Score }
+
+// The result, or why there is none, and then what each judge did in the round that decided it.
+pub fn conclusion(performance: Str, outcome: Outcome, terms: Terms) -> Text {
+  headline = match outcome.verdict {
+    :agreed(summary) => points(summary.average)
+    :too_wide(summary) =>
+      "FLAGGED for the head judge, as the review's spread is too wide: {points(summary.average)}"
+    :too_few => "no result, as a round needs at least {terms.min_scores} scores"
+  }
+
+  "{performance}: {headline}\n{details(outcome, terms)}"
+}
+
+// This leaves out the first round's average, which nobody should take for a result.
+pub fn review_notice(performance: Str, opening: Outcome, terms: Terms) -> Text {
+  headline = "the spread is too wide, so a review is open for {terms.time_allowed}"
+  "{performance}: {headline}\n{details(opening, terms)}"
+}
+
+fn details(outcome: Outcome, terms: Terms) -> Text {
+  scored = contest.scores_in(outcome.entries).size
+  var text = "{title(outcome.round)}: {scored} of {outcome.entries.size} judges scored."
+  if outcome.verdict is :agreed(summary) | :too_wide(summary) {
+    text += " Dropped {points(summary.lowest)} and {points(summary.highest)}."
+    text += " Spread {points(summary.spread)}, limit {points(terms.max_spread)}."
+  }
+
+  for entry in outcome.entries { text += "\n  {entry.judge}: {describe(entry.mark)}" }
+
+  text
+}
+
+table title(round: Round) -> Str {
+  :first  => "First round"
+  :review => "Review"
+}
+
+fn describe(mark: Mark) -> Text {
+  match mark {
+    :scored(score) => points(score)
+    :missing(problem) => "no score ({explain(problem)})"
+  }
+}
+
+fn explain(problem: Problem) -> Text {
+  match problem {
+    :no_answer => "didn't answer in time"
+    :not_ready => "still deciding"
+    :unreachable(cause) => cause
+    :bad_status(status) => "answered with status {status}"
+    :unreadable => "sent a reply that isn't a valid score"
+    :rejected(:other_ballot) => "sent a score for another round, run or performance"
+    :rejected(:other_judge) => "sent a score under another name"
+  }
+}
+
+fn points(score: Score) -> Text { score.text().without_trailing_zeros() }

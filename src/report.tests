@@ -1,0 +1,69 @@
+import ./rounds { Entry }
+
+const terms = Terms {
+  panel: ["ann", "bo", "cy", "di", "ed"],
+  time_allowed: 30s,
+  max_spread: 1.5,
+  min_scores: 3,
+}
+
+fn entries(marks: [Mark]) -> List<Entry> {
+  List.filled_by(marks.size, seat => Entry { judge: terms.panel[seat], mark: marks[seat] })
+}
+
+fn too_wide(round: Round) -> Outcome {
+  Outcome {
+    round,
+    entries: entries([:scored(1), :scored(4), :scored(7), :scored(9)]),
+    verdict: :too_wide(scoring.summarize([1, 4, 7, 9])),
+  }
+}
+
+test "an agreed result shows its working" {
+  outcome = Outcome {
+    round: :first,
+    entries: entries([:scored(10), :scored(7.5), :missing(:not_ready), :scored(0), :scored(8)]),
+    verdict: :agreed(scoring.summarize([10, 7.5, 0, 8])),
+  }
+
+  expect conclusion("dive-7", outcome, terms) == """
+    dive-7: 7.75
+    First round: 4 of 5 judges scored. Dropped 0 and 10. Spread 0.5, limit 1.5.
+      ann: 10
+      bo: 7.5
+      cy: no score (still deciding)
+      di: 0
+      ed: 8
+    """
+}
+
+test "a review's notice has no average, and a flagged result has the flag before it" {
+  expect review_notice("dive-7", too_wide(:first), terms).lines()[..2] == [
+    "dive-7: the spread is too wide, so a review is open for 30s",
+    "First round: 4 of 4 judges scored. Dropped 1 and 9. Spread 3, limit 1.5.",
+  ]
+  expect conclusion("dive-7", too_wide(:review), terms).lines()[..2] == [
+    "dive-7: FLAGGED for the head judge, as the review's spread is too wide: 5.5",
+    "Review: 4 of 4 judges scored. Dropped 1 and 9. Spread 3, limit 1.5.",
+  ]
+}
+
+test "with too few scores, it says why each one is missing" {
+  marks: [Mark] = [
+    :missing(:no_answer),
+    :missing(:bad_status(500)),
+    :missing(:unreadable),
+    :missing(:rejected(:other_ballot)),
+    :missing(:rejected(:other_judge)),
+  ]
+  outcome = Outcome { round: :review, entries: entries(marks), verdict: :too_few }
+  expect conclusion("dive-7", outcome, terms) == """
+    dive-7: no result, as a round needs at least 3 scores
+    Review: 0 of 5 judges scored.
+      ann: no score (didn't answer in time)
+      bo: no score (answered with status 500)
+      cy: no score (sent a reply that isn't a valid score)
+      di: no score (sent a score for another round, run or performance)
+      ed: no score (sent a score under another name)
+    """
+}
