@@ -1,0 +1,38 @@
+// Reaches each judge's scoring device by HTTP. README.md describes the messages.
+import json
+import web
+import ./ballots { Ballot, Reply }
+import ./rounds { Judges }
+
+// Each judge's address, by name.
+pub data Devices { sites: Map<Text, web.Site> }
+
+pub Devices is Judges {
+  fn ask(self, judge: Str, ballot: Ballot) -> Judges.ask {
+    site = @sites.get(judge) else panic("every judge on the panel has a device")
+
+    // The round sets the time limits and does the retrying.
+    request = web.Request {
+      method: "POST",
+      body: :json(json.encode(ballot)),
+      effect: :repeatable,
+      timeout: forever,
+    }
+
+    sent = web.Client { site }.send("/", request)
+    match sent {
+      :response(response) => read_response(response)
+      :too_large(_, _) | :truncated(_, _) => :no_score(:unreadable)
+      :timed_out | :canceled(_) | :not_sent(:timed_out) => :no_score(:no_answer)
+      :not_sent(_) | :lost(_) | :invalid(_) => :no_score(:unreachable(sent.describe()))
+    }
+  }
+}
+
+fn read_response(response: web.Response) -> Judges.ask {
+  match response.status {
+    200 => :replied(json.decode<Reply>(response.body) catch _ { return :no_score(:unreadable) })
+    202 => :no_score(:not_ready)
+    else => :no_score(:bad_status(response.status))
+  }
+}

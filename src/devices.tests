@@ -1,0 +1,33 @@
+const ballot = Ballot { run: "r1", performance: "dive-7", round: :first }
+const ballot_json = `{"run":"r1","performance":"dive-7","round":"first"}`
+
+fn ask_ann(edit http: web.FakeHttp) -> Judges.ask {
+  sites = Map<Text, web.Site>.of_pairs([("ann", web.site("http://desk.example/ann"))])
+  with Http = edit http {
+    with Judges = Devices { sites } { Judges.ask("ann", ballot) }
+  }
+}
+
+fn answer_to(response: web.SendResult) -> Judges.ask {
+  var http = web.FakeHttp { replies: [response] }
+  ask_ann(edit http)
+}
+
+test "the ballot is posted to the judge's address, and a 200 holds the reply" {
+  body = `{"ballot":` + ballot_json + `,"judge":"ann","score":7.5}`
+  var http = web.FakeHttp { replies: [web.reply(200, body)] }
+  expect ask_ann(edit http) == :replied(Reply { ballot, judge: "ann", score: 7.5 })
+
+  [request] = http.sent else panic("there's one request")
+  expect request.method == "POST" and request.url == "http://desk.example/ann"
+  expect request.body == ballot_json.bytes
+}
+
+test "any other answer is a reason for having no score" {
+  expect answer_to(web.reply(202)) == :no_score(:not_ready)
+  expect answer_to(web.reply(503)) == :no_score(:bad_status(503))
+  expect answer_to(web.reply(200, each("", "7.5", `{"judge":"ann","score":7.5}`)))
+    == :no_score(:unreadable)
+  expect answer_to(:timed_out) == :no_score(:no_answer)
+  expect answer_to(:not_sent(:peer_closed)) is :no_score(:unreachable(_))
+}
