@@ -6,6 +6,7 @@ import client
 import io
 import json { Json }
 import settings
+import sockets
 import system
 import uuid
 import web
@@ -40,6 +41,9 @@ type Name = Text
 
 data PanelFile is Json { judges: List<Seat> }
 data Seat is Json { name: Name, url: system.Setting }
+
+// How long a run may take to stop after a signal.
+const grace = 5s
 
 data BadPanel { reason: LogLine }
 
@@ -112,6 +116,12 @@ fn publish(performance: Str, outcome: Outcome, terms: Terms) -> Ending {
 }
 
 fn main() -> u8 {
+  // The judging happens once, and a result is only written if it ran to its end with enough scores.
+  claim contest.judge_performance.calls.size <= 1
+  claim before io.write_stdout(_) {
+    last contest.judge_performance returned judged and judged.verdict is not :too_few
+  }
+
   options = cli.read<Options>("panel") catch e { return cli.report(e) }
   (panel, judges) = load_panel(options.min_scores) catch e {
     return io.report(Ending.bad_setup.exit_code, "panel: {e.reason}")
@@ -124,6 +134,16 @@ fn main() -> u8 {
     min_scores: options.min_scores,
   }
 
-  outcome = consult_panel(options.performance, terms, judges)
+  (finished, signal) = sockets.until_signal([:int, :term, :hup], grace, () => {
+    some(consult_panel(options.performance, terms, judges)) catch rounds.Interrupted(_) { none }
+  })
+
+  if signal is some(received) {
+    io.print_error(report.interruption(options.performance))
+    Signals.exit_with_signal(received)  // Shells expect a program to end by the signal it got.
+    return received.exit_code()
+  }
+
+  outcome = finished else panic("only a signal interrupts the judging")
   publish(options.performance, outcome, terms).exit_code
 }

@@ -1,5 +1,6 @@
 // These tests run the real main against fake devices, on a simulated network and clock.
 import json
+import unix
 import server/scenarios {
   CommandResult, FakeResponse, PeerRequest, Peers, peer_address, run_command, set_peer,
   start_command, wait, write_file,
@@ -120,6 +121,35 @@ test "a result that can't be written goes to standard error" {
     process = start_command(dive)
     process.close_output()
     expect process.wait_for_exit(1m) == 4 and process.stderr().contains("dive-7: 7\n")
+  })
+}
+
+// ## Interruptions
+
+const interrupted = "dive-7: no result, as the run was interrupted before the judging ended\n"
+
+test "a signal ends the first round with no result, though enough judges have scored" {
+  signal: unix.SignalKind = each(:int, :term, :hup)
+  with_panel(() => {
+    enter_scores("first", "7 7 7")
+    set_peer("ed", :stall)
+    process = start_command(dive)
+    wait(1s)
+    process.signal(signal)
+    expect process.wait_for_exit(500ms) == Int(signal.exit_code())
+    expect process.stdout() == "" and process.stderr() == interrupted
+  })
+}
+
+test "a signal ends a review with no result from either round" {
+  with_panel(() => {
+    enter_scores("first", "1 3 5 7 9")
+    enter_scores("review", "7 7 7 7")
+    process = start_command(dive)
+    wait(2s)
+    process.signal(:int)
+    expect process.wait_for_exit(500ms) == 130 and process.stdout() == ""
+    expect process.stderr().contains("a review is open") and process.stderr().ends_with(interrupted)
   })
 }
 

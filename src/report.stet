@@ -22,6 +22,10 @@ pub fn review_notice(performance: Str, opening: Outcome, terms: Terms) -> Text {
   "{performance}: {headline}\n{details(opening, terms)}"
 }
 
+pub fn interruption(performance: Str) -> Text {
+  "{performance}: no result, as the run was interrupted before the judging ended"
+}
+
 fn details(outcome: Outcome, terms: Terms) -> Text {
   scored = contest.scores_in(outcome.entries).size
   var text = "{title(outcome.round)}: {scored} of {outcome.entries.size} judges scored."
