@@ -1,5 +1,6 @@
 // These tests run the real main against fake devices, on a simulated network and clock.
 import json
+import tasks
 import unix
 import server/scenarios {
   CommandResult, FakeResponse, PeerRequest, Peers, peer_address, run_command, set_peer,
@@ -13,10 +14,11 @@ with scenarios
 const names = ["ann", "bo", "cy", "di", "ed"]
 
 // `scores` has each judge's score by round. A judge who has none there is still deciding.
-shared type FakeDevices { scores: Map<(Text, Text), Text> = Map() }
+shared type FakeDevices { scores: Map<(Text, Text), Text> = Map(), runs: Set<Text> = Set() }
 
 FakeDevices is Peers {
   fn respond(edit self, request: PeerRequest) -> FakeResponse {
+    @runs.add(request.text_at("run"))
     score = @scores.get((request.peer, request.text_at("round")))
       else return FakeResponse { status: 202 }
     FakeResponse {
@@ -121,6 +123,99 @@ test "a result that can't be written goes to standard error" {
     process = start_command(dive)
     process.close_output()
     expect process.wait_for_exit(1m) == 4 and process.stderr().contains("dive-7: 7\n")
+  })
+}
+
+// ## Scores that mustn't count
+
+test "a first-round score that arrives during the review doesn't slip into it" {
+  with_panel(() => {
+    enter_scores("first", "1 3 7 9 5")
+    enter_scores("review", "6 6")
+
+    // Ed's second request goes out after about 3 s, so its answer comes 2 s into the review.
+    set_peer("ed", :slow(4s))
+    result = run_command(dive)
+    expect result.exit_code == 1 and result.stdout == ""
+    expect result.stderr.contains("First round: 4 of 5")
+      and result.stderr.contains("Review: 2 of 5")
+  })
+}
+
+test "a device that's listed under two names counts once" {
+  with_panel(() => {
+    enter_scores("first", "7 7")
+    ann = peer_address("ann")
+    write_file("panel.json", panel_file([("ann", ann), ("bo", peer_address("bo")), ("Ann", ann)]))
+    result = run_command(dive)
+    expect result.exit_code == 1
+    expect result.stderr.contains("Ann: no score (sent a score under another name)")
+  })
+}
+
+test "two runs at once each get the panel's scores, on ballots of their own" {
+  with_panel(() => {
+    enter_scores("first", "7.5 9 6 8 7")
+    results = tasks.map_index(2, _ => run_command(dive))
+    expect results.all(result => result.stdout.starts_with("dive-7: 7.5\n"))
+    expect Peers.runs.size == 2
+  })
+}
+
+test "whatever fails, a result after a disagreement comes from the review alone" {
+  with_panel(() => {
+    // Any four of the first round's scores disagree, and any three or more of the review's give 6.
+    enter_scores("first", "1 3 5 7 9")
+    enter_scores("review", "6 6 6 6 6")
+    result = simulate(() => run_command("{dive} --min-scores 4"))
+    expect result.stdout == "" or result.stdout.starts_with("dive-7: 6\nReview: ")
+    if result.exit_code == 0 { expect result.stdout != "" }
+  })
+}
+
+// ## A model of the spec
+
+// A judge's score in half points, or none if they never give one.
+type Halves = Int where 0 <= it <= 20
+type Card = [Halves?; 5]
+
+// Returns the average in thousandths and the spread in halves, or none for too few scores.
+fn model_round(card: Card) -> (Int, Int)? {
+  var scores: List<Int> = card.filter_map(score => score).map(score => Int(score))
+  if scores.size < 3 { return none }
+
+  _ = scores.remove(try scores.find_max_by(score => score))
+  _ = scores.remove(try scores.find_min_by(score => score))
+  average = try (F64(scores.sum()) * 500.0 / F64(scores.size)).round().to_int()
+  (average, (try scores.max()) - (try scores.min()))
+}
+
+// Returns the exit code and the average.
+fn model(first: Card, review: Card, limit: Int) -> (Int, Int?) {
+  (first_average, first_spread) = model_round(first) else return (1, none)
+  if first_spread <= limit { return (0, first_average) }
+
+  (review_average, review_spread) = model_round(review) else return (1, none)
+  (if review_spread <= limit { 0 } else { 3 }, review_average)
+}
+
+fn enter_card(round: Str, card: Card) {
+  for seat, halves in card {
+    if halves is some(count) { Peers.scores[(names[seat], round)] = "{F64(count) / 2.0}" }
+  }
+}
+
+fn printed_average(stdout: Str) -> Int? {
+  headline = try stdout.lines().first()
+  (try scoring.Points.read(try headline.words().last())).units
+}
+
+test "the result matches the model" (first: Card, review: Card, limit: Halves) {
+  with_panel(() => {
+    enter_card("first", first)
+    enter_card("review", review)
+    result = run_command("panel.json dive-7 --deadline 1s --max-spread {F64(limit) / 2.0}")
+    expect (result.exit_code, printed_average(result.stdout)) == model(first, review, limit)
   })
 }
 
