@@ -1,0 +1,94 @@
+#!/usr/bin/env python3
+"""Runs the built program, $PROGRAM, with real sockets, a real clock and real signals."""
+import http.server
+import json
+import os
+import signal
+import subprocess
+import threading
+import time
+
+PORT = int(os.environ["PORT"])
+held = threading.Semaphore(0)  # Counts the requests that are being held.
+release = threading.Event()
+
+
+class Device(http.server.BaseHTTPRequestHandler):
+    """The path is /NAME/FIRST/REVIEW. Each round has a score, or "held" for a 7 after `release`."""
+
+    def do_POST(self):
+        ballot = json.loads(self.rfile.read(int(self.headers["content-length"])))
+        _, judge, first, review = self.path.split("/")
+        score = first if ballot["round"] == "first" else review
+        if score == "held":
+            held.release()
+            release.wait(60)
+            score = 7
+        body = json.dumps({"ballot": ballot, "judge": judge, "score": float(score)}).encode()
+        try:
+            self.send_response(200)
+            self.send_header("content-length", str(len(body)))
+            self.end_headers()
+            self.wfile.write(body)
+        except ConnectionError:
+            pass  # The program has stopped waiting.
+
+    def log_message(self, *_):
+        pass
+
+
+class Server(http.server.ThreadingHTTPServer):
+    request_queue_size = 1024
+
+
+def start(scripts, deadline):
+    judges = [
+        {"name": f"j{seat}", "url": f"http://127.0.0.1:{PORT}/j{seat}/{script}"}
+        for seat, script in enumerate(scripts)
+    ]
+    with open("panel.json", "w") as file:
+        json.dump({"judges": judges}, file)
+    command = [os.environ["PROGRAM"], "panel.json", "dive-7", "--max-spread", "1.5"]
+    return subprocess.Popen(
+        command + ["--deadline", deadline], stdout=subprocess.PIPE, stderr=subprocess.PIPE, text=True
+    )
+
+
+def expect(process, code, stdout_start=None, stderr_part=""):
+    stdout, stderr = process.communicate(timeout=50)
+    is_right = stdout.startswith(stdout_start) if stdout_start else stdout == ""
+    assert process.returncode == code and is_right and stderr_part in stderr, (
+        process.returncode, stdout, stderr,
+    )
+
+
+threading.Thread(target=Server(("127.0.0.1", PORT), Device).serve_forever, daemon=True).start()
+
+# A review settles a disagreement, or is flagged.
+expect(start(["1/6", "3/6.5", "7/7", "9/8"], "30s"), 0, "dive-7: 6.75\nReview", "a review is open")
+expect(start(["1/1", "3/3", "7/7", "9/9"], "30s"), 3, "dive-7: FLAGGED")
+
+# A very large panel.
+expect(start(["7/7"] * 500, "40s"), 0, "dive-7: 7\nFirst round: 500 of 500")
+
+# Ctrl-C ends the run by that signal, with no result.
+process = start(["7/7", "7/7", "7/7", "held/held"], "30s")
+assert held.acquire(timeout=20)
+process.send_signal(signal.SIGINT)
+expect(process, -signal.SIGINT, stderr_part="interrupted")
+
+# The round lasts until the deadline, and goes on without the judge who is silent.
+began = time.monotonic()
+expect(start(["7/7", "7/7", "7/7", "held/held"], "2s"), 0, "dive-7: 7\nFirst round: 3 of 4")
+assert 2 <= time.monotonic() - began < 10
+assert held.acquire(timeout=20)
+
+# A program that's suspended past the deadline doesn't count the late scores that it wakes to find.
+process = start(["held/held"] * 3, "2s")
+assert all(held.acquire(timeout=20) for _ in range(3))
+process.send_signal(signal.SIGSTOP)
+time.sleep(2.1)
+release.set()
+time.sleep(0.3)
+process.send_signal(signal.SIGCONT)
+expect(process, 1, stderr_part="0 of 3 judges scored")
