@@ -6,8 +6,8 @@
   never leads to a review or a flag. The head judge can ask for more with `--min-scores`.
 - **Does a flagged review still have a score?** It's taken that it does. The review's average is
   printed, marked as flagged, and the exit code differs from that of an agreed result.
-- **What is the scale?** The spec names diving only as an example, so a score has no upper limit
-  unless the head judge gives `--max-score`.
+- **What is the scale?** The spec names diving only as an example, so a score has no upper limit.
+  A slip such as 85 for 8.5 counts, and is dropped as the highest or else widens the spread.
 
 ## Rules that must always hold
 1. A result is the average of one round's scores, less one highest and one lowest.
@@ -19,3 +19,14 @@
 5. A review is held exactly when the first round's spread exceeds the limit, and there's never a
    second one. If the review's spread exceeds it too, the result is flagged.
 6. With too few scores, or after an interruption, there's an explanation and no result.
+
+## Other rules
+- A judge's first valid score in a round is final. That judge isn't asked again in the round.
+- A round ends early only when every judge has scored.
+- A score has arrived when the command reads it, so one that's still unread at the deadline is late.
+- Too few scores in the first round end the run, with no review.
+- An average that falls halfway between two thousandths is rounded up.
+- A reply's name has to match the panel's exactly. Nothing else shows who sent it, so the panel's
+  URLs have to be trusted. They may be https.
+- A panel with fewer judges than `--min-scores` is refused before anyone is asked.
+- A judge's name or a performance can't be blank or have control characters.
