@@ -43,9 +43,9 @@ pub fn summarize(scores: [Score]) -> Summary {
   ranked = scores.sorted()
   kept = ranked[1..ranked.size - 1]
   average = mean(kept)
+
+  // So each side of the average has a kept score, as well as a dropped one.
   prove ranked[1] <= average <= ranked[ranked.size - 2]
-  prove ranked.count(score => score <= average) >= 2
-  prove ranked.count(score => score >= average) >= 2
 
   Summary {
     lowest: ranked[0],
