@@ -24,6 +24,7 @@
 - A judge's first valid score in a round is final. That judge isn't asked again in the round.
 - A round ends early only when every judge has scored.
 - A score has arrived when the command reads it, so one that's still unread at the deadline is late.
+- A device that takes over 2 s to accept a connection is tried again, like one that refuses it.
 - Too few scores in the first round end the run, with no review.
 - An average that falls halfway between two thousandths is rounded up.
 - A reply's name has to match the panel's exactly. Nothing else shows who sent it, so the panel's

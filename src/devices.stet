@@ -4,6 +4,10 @@ import web
 import ./ballots { Ballot, Reply }
 import ./rounds { Judges }
 
+// A device that has left the network refuses nothing, and the system tries it less and less often.
+// Starting afresh finds it sooner when it comes back.
+const connect_timeout = 2s
+
 // Each judge's address, by name.
 pub data Devices { sites: Map<Text, web.Site> }
 
@@ -11,7 +15,7 @@ pub Devices is Judges {
   fn ask(self, judge: Str, ballot: Ballot) -> Judges.ask {
     site = @sites.get(judge) else panic("every judge on the panel has a device")
 
-    // The round sets the time limits and does the retrying.
+    // The round limits the wait for an answer, and does the retrying.
     request = web.Request {
       method: "POST",
       body: :json(json.encode(ballot)),
@@ -19,11 +23,12 @@ pub Devices is Judges {
       timeout: forever,
     }
 
-    sent = web.Client { site }.send("/", request)
+    sent = web.Client { site, network: web.Network { connect_timeout } }.send("/", request)
     match sent {
       :response(response) => read_response(response)
       :too_large(_, _) | :truncated(_, _) => :no_score(:unreadable)
-      :timed_out | :canceled(_) | :not_sent(:timed_out) => :no_score(:no_answer)
+      :timed_out | :canceled(_) => :no_score(:no_answer)
+      :not_sent(:timed_out) => :no_score(:unreachable("couldn't connect in time"))
       :not_sent(_) | :lost(_) | :invalid(_) => :no_score(:unreachable(sent.describe()))
     }
   }

@@ -29,5 +29,5 @@ test "any other answer is a reason for having no score" {
   expect answer_to(web.reply(200, each("", "7.5", `{"judge":"ann","score":7.5}`)))
     == :no_score(:unreadable)
   expect answer_to(:timed_out) == :no_score(:no_answer)
-  expect answer_to(:not_sent(:peer_closed)) is :no_score(:unreachable(_))
+  expect answer_to(:not_sent(each(:peer_closed, :timed_out))) is :no_score(:unreachable(_))
 }
