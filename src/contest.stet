@@ -73,7 +73,7 @@ pub fn judge_performance(
 }
 
 fn hold_round(terms: Terms, ballot: Ballot) -> Outcome {
-  entries = rounds.gather(terms.panel, ballot, terms.time_allowed)
+  entries = rounds.gather(terms.panel, ballot, rounds.read_clock() + terms.time_allowed)
   verdict = decide(scores_in(entries), terms)
   Outcome { round: ballot.round, entries, verdict }
 }

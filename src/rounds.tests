@@ -12,7 +12,7 @@ fn play(scripts: [List<Move>], time_allowed: Duration) -> (List<Mark>, Duration)
   for seat, moves in scripts { Judges.script(judges[seat], :review, moves) }
 
   start = Clock.monotonic()
-  entries = gather(judges, review, time_allowed)
+  entries = gather(judges, review, start + time_allowed)
   (entries.map(entry => entry.mark), Clock.monotonic() - start)
 }
 
@@ -51,6 +51,33 @@ test "a judge who is slow to answer every request still gets through" {
 test "a score counts just before the deadline, and not at it or after it" {
   expect play([[:slow(1999, 7)], [:slow(2000, 8)], [:slow(2001, 9)]], 2s)
     == ([:scored(7), :missing(:no_answer), :missing(:no_answer)], 2s)
+}
+
+test "a score that comes in time is late if the program is too busy to read it" {
+  sim.set_max_delay(0ms)
+  Judges.script("ann", :review, [:slow(1000, 7)])
+  (entries, _) = tasks.all(
+    () => gather(["ann"], review, Clock.monotonic() + 2s),
+    () => {
+      _ = tasks.sleep(500ms)
+      Sim.block_core(2000)
+    },
+  )
+
+  expect entries == [Entry { judge: "ann", mark: :missing(:no_answer) }]
+}
+
+test "a request that the deadline cuts off doesn't hide what the judge said before" {
+  expect play([[:not_ready, :silent]], each(2s, 2s + 500us)).0 == [:missing(:not_ready)]
+}
+
+test "nobody is asked once the deadline has passed" {
+  expect play([[:score(7)]], each(0s, -1s)) == ([:missing(:no_answer)], 0s)
+  expect Judges.ask never called
+}
+
+test "a deadline too far off for the clock leaves the round open" {
+  expect play([[:down, :slow(2000, 7)]], Duration.from_ms(Int.max_value())).0 == [:scored(7)]
 }
 
 test "a first-round score is turned away from a review, and its judge can still score" {
