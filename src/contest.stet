@@ -65,6 +65,34 @@ pub fn judge_performance(
     }
   }
 
+  // Each round asks the whole panel, and has all of the time allowed from when it opens.
+  claim before rounds.gather(judges, _, deadline) {
+    judges == terms.panel
+      and rounds.deadline_after.calls.size == rounds.gather.calls.size + 1
+      and last rounds.deadline_after(terms.time_allowed) returned fresh
+      and deadline == fresh
+  }
+
+  // The result has the last round's entries just as they were gathered, so no score is lost.
+  claim rounds.gather.calls.size <= 2
+  claim if succeeds {
+    last rounds.gather(_, ballot, _) returned entries
+      and result.entries == entries
+      and ballot == Ballot { run, performance, round: result.round }
+  }
+
+  // The scores that bring a review really are too wide, by the head judge's own limit.
+  claim before rounds.gather(_, ballot, _) {
+    if ballot.round is :review {
+      last hold_round returned first
+        and last rounds.gather returned entries
+        and first.verdict is :too_wide(_)
+        and follows_from(first.verdict, scores_in(entries), terms)
+    }
+  }
+
+  claim fails == (rounds.gather failed _)
+
   opening = hold_round(terms, Ballot { run, performance, round: :first })
   if opening.verdict is not :too_wide(_) { return opening }
 
@@ -73,7 +101,7 @@ pub fn judge_performance(
 }
 
 fn hold_round(terms: Terms, ballot: Ballot) -> Outcome {
-  entries = rounds.gather(terms.panel, ballot, rounds.read_clock() + terms.time_allowed)
+  entries = rounds.gather(terms.panel, ballot, rounds.deadline_after(terms.time_allowed))
   verdict = decide(scores_in(entries), terms)
   Outcome { round: ballot.round, entries, verdict }
 }
@@ -83,6 +111,8 @@ pub fn scores_in(entries: [Entry]) -> List<Score> {
   claim every score: Score {
     result.count(taken => taken == score) == entries.count(entry => entry.mark == :scored(score))
   }
+
+  claim result.size == entries.count(entry => entry.mark is :scored(_))
 
   entries.filter_map(entry => if entry.mark is :scored(score) { score } else { none })
 }

@@ -44,6 +44,12 @@ spec fn good_score(heard: Heard, judge: Str, ballot: Ballot, deadline: Monotonic
   if is_good { reply.score } else { none }
 }
 
+pub fn deadline_after(time: Duration) -> MonotonicTime {
+  claim last read_clock returned now and result == now + time
+
+  read_clock() + time
+}
+
 // Returns an entry for each judge, as soon as all of them have scored or the time is up.
 pub fn gather(judges: [Text], ballot: Ballot, deadline: MonotonicTime) -> List<Entry> {
   claim if succeeds { result.size == judges.size }
@@ -191,7 +197,7 @@ fn stop_if_interrupted() {
 }
 
 // The HTTP client reads the clock too, so claims name this function to mean the round's readings.
-pub fn read_clock() -> MonotonicTime {
+fn read_clock() -> MonotonicTime {
   claim last Clock.monotonic returned now and result == now
 
   Clock.monotonic()
