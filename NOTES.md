@@ -26,6 +26,11 @@
 - A score has arrived when the command reads it, so one that's still unread at the deadline is late.
 - A device that takes over 2 s to accept a connection is tried again, like one that refuses it.
 - Too few scores in the first round end the run, with no review.
+- The judging ends when the command has read the last round's last score, or its deadline passes. A
+  signal after that changes neither the result nor the exit code. If standard output still hasn't
+  taken the result 5 s after the signal, it goes to standard error.
+- A signal while the panel's file is being read, or a second Ctrl-C, ends the run at once with no
+  explanation.
 - An average that falls halfway between two thousandths is rounded up.
 - A reply's name has to match the panel's exactly. Nothing else shows who sent it, so the panel's
   URLs have to be trusted. They may be https.

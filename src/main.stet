@@ -8,6 +8,7 @@ import json { Json }
 import settings
 import sockets
 import system
+import tasks
 import uuid
 import web
 import ./contest { Outcome, Terms }
@@ -42,8 +43,9 @@ type Name = Text
 data PanelFile is Json { judges: List<Seat> }
 data Seat is Json { name: Name, url: system.Setting }
 
-// How long a run may take to stop after a signal.
-const grace = 5s
+// How long a run may take to stop after a signal. It outlasts the 5 s that `as_cleanup` gives a
+// result to be written, so that one which is stuck can still go to standard error.
+const grace = 10s
 
 data BadPanel { reason: LogLine }
 
@@ -134,16 +136,19 @@ fn main() -> u8 {
     min_scores: options.min_scores,
   }
 
-  (finished, signal) = sockets.until_signal([:int, :term, :hup], grace, () => {
-    some(consult_panel(options.performance, terms, judges)) catch rounds.Interrupted(_) { none }
+  (_, signal) = sockets.until_signal([:int, :term, :hup], grace, () => {
+    outcome = consult_panel(options.performance, terms, judges) catch rounds.Interrupted(_) {
+      io.print_error(report.interruption(options.performance))
+      return
+    }
+
+    // The judging is over, so a signal no longer changes how the run ends. It has to end in here,
+    // since a signal after `until_signal` would kill it with its result already written.
+    ending = as_cleanup(() => publish(options.performance, outcome, terms))
+    tasks.quit(ending.exit_code)
   })
 
-  if signal is some(received) {
-    io.print_error(report.interruption(options.performance))
-    Signals.exit_with_signal(received)  // Shells expect a program to end by the signal it got.
-    return received.exit_code()
-  }
-
-  outcome = finished else panic("only a signal interrupts the judging")
-  publish(options.performance, outcome, terms).exit_code
+  received = signal else panic("only a signal interrupts the judging")
+  Signals.exit_with_signal(received)  // Shells expect a program to end by the signal it got.
+  received.exit_code()
 }

@@ -1,9 +1,10 @@
 // These tests run the real main against fake devices, on a simulated network and clock.
 import json
+import sim
 import tasks
 import unix
 import server/scenarios {
-  CommandResult, FakeResponse, PeerRequest, Peers, peer_address, run_command, set_peer,
+  CommandResult, FakeResponse, HostProcess, PeerRequest, Peers, peer_address, run_command, set_peer,
   start_command, wait, write_file,
 }
 
@@ -14,15 +15,22 @@ with scenarios
 const names = ["ann", "bo", "cy", "di", "ed"]
 
 // `scores` has each judge's score by round. A judge who has none there is still deciding.
-shared type FakeDevices { scores: Map<(Text, Text), Text> = Map(), runs: Set<Text> = Set() }
+shared type FakeDevices {
+  scores: Map<(Text, Text), Text> = Map(),
+  delays_ms: Map<Text, Int> = Map(),
+  runs: Set<Text> = Set(),
+  asked_at: Map<(Text, Text), Moment> = Map(),  // each judge's latest request, by round
+}
 
 FakeDevices is Peers {
   fn respond(edit self, request: PeerRequest) -> FakeResponse {
     @runs.add(request.text_at("run"))
+    @asked_at[(request.peer, request.text_at("round"))] = request.at
     score = @scores.get((request.peer, request.text_at("round")))
       else return FakeResponse { status: 202 }
     FakeResponse {
       body: `{"ballot":` + "{request.body},\"judge\":\"{request.peer}\",\"score\":{score}\}",
+      delay_ms: @delays_ms.get(request.peer) else 0,
     }
   }
 }
@@ -245,6 +253,122 @@ test "a signal ends a review with no result from either round" {
     process.signal(:int)
     expect process.wait_for_exit(500ms) == 130 and process.stdout() == ""
     expect process.stderr().contains("a review is open") and process.stderr().ends_with(interrupted)
+  })
+}
+
+fn ending_of(process: HostProcess) -> CommandResult {
+  exit_code = process.wait_for_exit(500ms) else panic("the command ends soon after a signal")
+  CommandResult { exit_code, stdout: process.stdout(), stderr: process.stderr() }
+}
+
+// Runs the command with Ed as the last to answer, a second after he's asked. The signal is sent
+// `offset` after his answer in this round.
+fn signal_near_last_answer(round: Str, offset: Duration, signal: unix.SignalKind) -> CommandResult {
+  sim.set_max_delay(0ms)
+  Peers.delays_ms["ed"] = 1000
+  simulate(only: [], () => {
+    process = start_command(dive)
+    wait(if round == "first" { 500ms } else { 1500ms })
+    wait(Peers.asked_at[("ed", round)] + 1s + offset - Clock.now())
+    process.signal(signal)
+    ending_of(process)
+  })
+}
+
+// What a run writes to standard error before its review, where the first round is "1 3 5 7 9".
+const notice = """
+  dive-7: the spread is too wide, so a review is open for 5s
+  First round: 5 of 5 judges scored. Dropped 1 and 9. Spread 4, limit 1.5.
+    ann: 1
+    bo: 3
+    cy: 5
+    di: 7
+    ed: 9
+
+  """
+
+// The simulator takes up to 2 ms to deliver an answer, and only a signal in that time may go either
+// way.
+fn expect_either(
+  result: CommandResult,
+  offset: Duration,
+  early: CommandResult,
+  late: CommandResult,
+) {
+  if offset < 0ms {
+    expect result == early
+  } else if offset > 2ms {
+    expect result == late
+  } else {
+    expect result == early or result == late
+  }
+}
+
+test "a signal as the last score arrives gives the whole result, or else the explanation alone" {
+  set_time_limit(120s)
+  (first, review, exit_code, signal): (Str, Str, Int, unix.SignalKind) = each(
+    ("7 7 7 7 8", "", 0, :int),
+    ("1 3 5 7 9", "6 6 6 6 7", 0, :term),
+    ("1 3 5 7 9", "2 4 6 8 10", 3, :hup),
+  )
+  offset = each(-1..=3) * 1ms
+  with_panel(() => {
+    enter_scores("first", first)
+    enter_scores("review", review)
+    whole = run_command(dive)
+    expect whole.exit_code == exit_code and whole.stdout != ""
+
+    stopped = CommandResult { exit_code: signal.exit_code(), stderr: whole.stderr + interrupted }
+    result = signal_near_last_answer(if review == "" { "first" } else { "review" }, offset, signal)
+    expect_either(result, offset, stopped, whole)
+  })
+}
+
+test "a signal as the first round gives way to the review leaves no result from either" {
+  set_time_limit(120s)
+  (offset_ms, signal): (Int, unix.SignalKind) =
+    each((-1, :int), (0, :int), (0, :term), (1, :hup), (1, :int), (2, :term), (3, :hup))
+  with_panel(() => {
+    enter_scores("first", "1 3 5 7 9")
+    enter_scores("review", "6 6 6 6 6")
+    result = signal_near_last_answer("first", offset_ms * 1ms, signal)
+    stopped = CommandResult { exit_code: signal.exit_code(), stderr: interrupted }
+    announced = CommandResult { ..stopped, stderr: notice + interrupted }
+    expect_either(result, offset_ms * 1ms, stopped, announced)
+  })
+}
+
+test "a signal as the deadline passes gives the round's own ending, or else the explanation" {
+  set_time_limit(120s)
+
+  // Without Ed, the first round agrees, has too few scores or brings a review.
+  (first, exit_code): (Str, Int) = each(("7 7 7 8", 0), ("7 7", 1), ("1 3 7 9", 1))
+  offset = each(-1..=3) * 1ms
+  with_panel(() => {
+    sim.set_max_delay(0ms)
+    enter_scores("first", first)
+    set_peer("ed", :stall)
+    short_dive = "panel.json dive-7 --deadline 1s --max-spread 1.5"
+    whole = run_command(short_dive)
+    expect whole.exit_code == exit_code
+
+    stopped = CommandResult { exit_code: 130, stderr: interrupted }
+    late = match whole.stderr.cut_text("dive-7: no result") {
+      (announcement, some(_)) if announcement != "" => CommandResult {
+        ..stopped,
+        stderr: announcement + interrupted,
+      }
+      else => whole
+    }
+
+    result = simulate(only: [], () => {
+      process = start_command(short_dive)
+      wait(1s + offset)
+      process.signal(:int)
+      ending_of(process)
+    })
+
+    expect_either(result, offset, stopped, late)
   })
 }
 

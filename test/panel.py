@@ -41,7 +41,7 @@ class Server(http.server.ThreadingHTTPServer):
     request_queue_size = 1024
 
 
-def start(scripts, deadline):
+def start(scripts, deadline, stdout=subprocess.PIPE):
     judges = [
         {"name": f"j{seat}", "url": f"http://127.0.0.1:{PORT}/j{seat}/{script}"}
         for seat, script in enumerate(scripts)
@@ -50,7 +50,7 @@ def start(scripts, deadline):
         json.dump({"judges": judges}, file)
     command = [os.environ["PROGRAM"], "panel.json", "dive-7", "--max-spread", "1.5"]
     return subprocess.Popen(
-        command + ["--deadline", deadline], stdout=subprocess.PIPE, stderr=subprocess.PIPE, text=True
+        command + ["--deadline", deadline], stdout=stdout, stderr=subprocess.PIPE, text=True
     )
 
 
@@ -60,6 +60,30 @@ def expect(process, code, stdout_start=None, stderr_part=""):
     assert process.returncode == code and is_right and stderr_part in stderr, (
         process.returncode, stdout, stderr,
     )
+
+
+def full_pipe():
+    reader, writer = os.pipe()
+    os.set_blocking(writer, False)
+    try:
+        while True:
+            os.write(writer, b"." * 4096)
+    except BlockingIOError:
+        os.set_blocking(writer, True)
+        return reader, writer
+
+
+def interrupt_stuck_result():
+    """Sends Ctrl-C once the judging has ended, while the result is waiting for its reader."""
+    reader, writer = full_pipe()
+    release.set()
+    process = start(["held/held"] * 3, "30s", stdout=writer)
+    os.close(writer)
+    assert all(held.acquire(timeout=20) for _ in range(3))
+    time.sleep(2)
+    process.send_signal(signal.SIGINT)
+    time.sleep(0.2)
+    return process, os.fdopen(reader)
 
 
 threading.Thread(target=Server(("127.0.0.1", PORT), Device).serve_forever, daemon=True).start()
@@ -92,3 +116,32 @@ release.set()
 time.sleep(0.3)
 process.send_signal(signal.SIGCONT)
 expect(process, 1, stderr_part="0 of 3 judges scored")
+
+# Ctrl-C around the last score gives the whole result or the explanation, never both or neither.
+WHOLE = (
+    "dive-7: 7\nFirst round: 3 of 3 judges scored. Dropped 7 and 7. Spread 0, limit 1.5.\n"
+    "  j0: 7\n  j1: 7\n  j2: 7\n"
+)
+INTERRUPTED = "dive-7: no result, as the run was interrupted before the judging ended\n"
+for step in range(200):
+    release.clear()
+    process = start(["7/7", "7/7", "held/held"], "30s")
+    assert held.acquire(timeout=20)
+    release.set()
+    time.sleep(step * 5e-6)
+    process.send_signal(signal.SIGINT)
+    ending = (*process.communicate(timeout=20), process.returncode)
+    assert ending in [(WHOLE, "", 0), ("", INTERRUPTED, -signal.SIGINT)], ending
+
+# Once the judging has ended, Ctrl-C doesn't lose a result that's read late, or that's never read.
+process, reader = interrupt_stuck_result()
+assert reader.read().lstrip(".") == WHOLE and process.wait(timeout=20) == 0
+
+process, reader = interrupt_stuck_result()
+_, stderr = process.communicate(timeout=20)
+assert process.returncode == 4, (process.returncode, stderr)
+
+# The runtime adds a line after these, to say that the write ran out of time.
+STUCK = 'panel: couldn\'t write the result: "standard output": it was stopped\n'
+assert stderr.startswith(STUCK + WHOLE), stderr
+assert reader.read().lstrip(".") == ""
