@@ -4,8 +4,22 @@ import ./contest { Outcome, Terms }
 import ./rounds { Mark, Problem }
 import ./scoring { Score }
 
+// Whether the text's first line gives this verdict: its average, and the flag if it's too wide.
+pub spec fn announces(text: [u8], performance: Str, verdict: contest.Verdict) -> Bool {
+  match verdict {
+    :agreed(summary) => "{performance}: {points(summary.average)}\n".bytes.is_prefix_of(text)
+    :too_wide(summary) => (
+      "{performance}: FLAGGED for the head judge, ".bytes
+        + "as the review's spread is too wide: {points(summary.average)}\n".bytes
+    ).is_prefix_of(text)
+    :too_few => "{performance}: no result, ".bytes.is_prefix_of(text)
+  }
+}
+
 // The result, or why there is none, and then what each judge did in the round that decided it.
 pub fn conclusion(performance: Str, outcome: Outcome, terms: Terms) -> Text {
+  claim announces(result.bytes, performance, outcome.verdict)
+
   headline = match outcome.verdict {
     :agreed(summary) => points(summary.average)
     :too_wide(summary) =>
@@ -63,4 +77,11 @@ fn explain(problem: Problem) -> Text {
   }
 }
 
-fn points(score: Score) -> Text { score.text().without_trailing_zeros() }
+fn points(score: Score) -> Text {
+  // It's the score to three places, with nothing left off but zeros after the point.
+  claim any zeros in ["", "0", "00", ".000"] {
+    result.bytes + zeros.bytes == fixed_point_text(score.units, 3)
+  }
+
+  score.text().without_trailing_zeros()
+}
