@@ -58,6 +58,17 @@ table Ending  | exit_code: u8 {
 }
 
 fn load_panel(min_scores: Int) -> (contest.Panel, Devices) {
+  // The panel is the file's judges, and each has a device.
+  claim if succeeds {
+    any settings.read_json<PanelFile>(_) returned listed {
+      result.0 == listed.judges.map(seat => Text(seat.name))
+    }
+  }
+
+  claim if succeeds {
+    every name in result.0 { result.1.sites.has(name) }
+  }
+
   file = settings.load(
     () => settings.read_json<PanelFile>(cli.given<Options>().panel.path())
   ) catch e {
@@ -98,6 +109,18 @@ fn consult_panel(performance: Str, terms: Terms, take judges: Devices) -> Outcom
 }
 
 fn publish(performance: Str, outcome: Outcome, terms: Terms) -> Ending {
+  // These are the exit codes in README.md. A result is always written, unless that fails.
+  claim result.exit_code == match outcome.verdict {
+    :too_few => 1
+    :agreed(_) => if io.write_stdout returned _ { 0 } else { 4 }
+    :too_wide(_) => if io.write_stdout returned _ { 3 } else { 4 }
+  }
+
+  claim io.write_stdout.calls.size == if outcome.verdict is :too_few { 0 } else { 1 }
+
+  // What doesn't reach standard output goes to standard error.
+  claim io.write_stdout returned _ or io.print_error called
+
   text = report.conclusion(performance, outcome, terms)
   ending: Ending = match outcome.verdict {
     :agreed(_) => :agreed
@@ -122,6 +145,52 @@ fn main() -> u8 {
   claim contest.judge_performance.calls.size <= 1
   claim before io.write_stdout(_) {
     last contest.judge_performance returned judged and judged.verdict is not :too_few
+  }
+
+  // The judging is on the terms of the command line, with the panel that was loaded.
+  claim before contest.judge_performance(used, _, performance, _) {
+    (any cli.read<Options>(_, _, _, _, _) returned given {
+      performance == given.performance
+        and used.time_allowed == given.deadline
+        and used.max_spread == given.max_spread
+        and used.min_scores == given.min_scores
+    })
+      and last load_panel returned loaded
+      and used.panel == loaded.0
+  }
+
+  // Standard output gets at most one result, which gives the verdict that the judging came to.
+  claim never uses Stdout except [io.write_stdout, cli.read, cli.report]
+  claim io.write_stdout.calls.size <= 1
+  claim before io.write_stdout(text) {
+    any contest.judge_performance(_, _, performance, _) returned judged {
+      report.announces(text, performance, judged.verdict)
+    }
+  }
+
+  // Only a review is ever flagged.
+  claim before io.write_stdout(_) {
+    last contest.judge_performance returned judged
+      and (judged.round is :review or judged.verdict is :agreed(_))
+  }
+
+  // Once the judging has ended, the run can only end by publishing that outcome, with its code.
+  claim before publish(_, published, _) {
+    last contest.judge_performance returned judged and published == judged
+  }
+
+  claim before tasks.Exit.quit(code) {
+    contest.judge_performance never called
+      or (last publish returned ending and code == ending.exit_code)
+  }
+
+  // Otherwise it was interrupted, and ends with an explanation and no result.
+  claim if succeeds {
+    contest.judge_performance never returned _ and io.write_stdout never called
+  }
+
+  claim after contest.judge_performance(_, _, _, _) failed _ {
+    io.print_error called and Signals.exit_with_signal called
   }
 
   options = cli.read<Options>("panel") catch e { return cli.report(e) }
