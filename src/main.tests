@@ -7,6 +7,7 @@ import server/scenarios {
   CommandResult, FakeResponse, HostProcess, PeerRequest, Peers, peer_address, run_command, set_peer,
   start_command, wait, write_file,
 }
+import ./model
 
 with scenarios
 
@@ -28,11 +29,13 @@ FakeDevices is Peers {
     @asked_at[(request.peer, request.text_at("round"))] = request.at
     score = @scores.get((request.peer, request.text_at("round")))
       else return FakeResponse { status: 202 }
-    FakeResponse {
-      body: `{"ballot":` + "{request.body},\"judge\":\"{request.peer}\",\"score\":{score}\}",
-      delay_ms: @delays_ms.get(request.peer) else 0,
-    }
+    delay_ms = @delays_ms.get(request.peer) else 0
+    FakeResponse { ..reply(request.body, request.peer, score), delay_ms }
   }
+}
+
+fn reply(ballot: Str, judge: Str, score: Str) -> FakeResponse {
+  FakeResponse { body: `{"ballot":` + "{ballot},\"judge\":\"{judge}\",\"score\":{score}\}" }
 }
 
 with Peers = FakeDevices {}
@@ -183,48 +186,51 @@ test "whatever fails, a result after a disagreement comes from the review alone"
 
 // ## A model of the spec
 
-// A judge's score in half points, or none if they never give one.
-type Halves = Int where 0 <= it <= 20
-type Card = [Halves?; 5]
+// Devices that follow the model's cards. `opened` has when each round's first request came.
+shared type CardDevices { contest: model.Contest, opened: Map<Text, Moment> = Map() }
 
-// Returns the average in thousandths and the spread in halves, or none for too few scores.
-fn model_round(card: Card) -> (Int, Int)? {
-  var scores: List<Int> = card.filter_map(score => score).map(score => Int(score))
-  if scores.size < 3 { return none }
+CardDevices is Peers {
+  fn respond(edit self, request: PeerRequest) -> FakeResponse {
+    expect request.text_at("performance") == "vault 2"
+    round = request.text_at("round")
+    judges = @contest.judges()
+    seat = request.route[1].to_int() else panic("a device's path is its seat")
+    card = if round == "first" { judges[seat].first } else { judges[seat].review }
+    name = model.name_at(seat)
+    score = model.written(card.mark.units())
 
-  _ = scores.remove(try scores.find_max_by(score => score))
-  _ = scores.remove(try scores.find_min_by(score => score))
-  average = try (F64(scores.sum()) * 500.0 / F64(scores.size)).round().to_int()
-  (average, (try scores.max()) - (try scores.min()))
-}
+    opened = @opened.get_or_insert(round, request.at)
+    left_ms = card.entered_ms(@contest.seconds) - (request.at - opened).ms()
+    if left_ms <= 0 { return reply(request.body, name, score) }
 
-// Returns the exit code and the average.
-fn model(first: Card, review: Card, limit: Int) -> (Int, Int?) {
-  (first_average, first_spread) = model_round(first) else return (1, none)
-  if first_spread <= limit { return (0, first_average) }
-
-  (review_average, review_spread) = model_round(review) else return (1, none)
-  (if review_spread <= limit { 0 } else { 3 }, review_average)
-}
-
-fn enter_card(round: Str, card: Card) {
-  for seat, halves in card {
-    if halves is some(count) { Peers.scores[(names[seat], round)] = "{F64(count) / 2.0}" }
+    other_round = request.body.replace(round, if round == "first" { "review" } else { "first" })
+    match card.habit {
+      :holds => FakeResponse { ..reply(request.body, name, score), delay_ms: left_ms }
+      :defers => FakeResponse { status: 202 }
+      :errs => FakeResponse { ..reply(request.body, name, "99"), status: 503 }
+      :garbles => reply(request.body, name, "-1")
+      :mixes_rounds => reply(other_round, name, "99")
+      :impersonates => reply(request.body, model.name_at((seat + 1) % judges.size), "99")
+    }
   }
 }
 
-fn printed_average(stdout: Str) -> Int? {
-  headline = try stdout.lines().first()
-  (try scoring.Points.read(try headline.words().last())).units
-}
+test "all that the command prints, and its exit code, match the model" (contest: model.Contest) {
+  set_time_limit(120s)
+  sim.set_max_delay(0ms)
+  with Peers = CardDevices { contest } {
+    listed = List.filled_by(contest.judges().size, seat => model.name_at(seat))
+    seats = List.filled_by(listed.size, seat => (listed[seat][..], "{peer_address("desk")}/{seat}"))
+    scenarios.run(main, autostart: false, files: [("panel.json", panel_file(seats))], () => {
+      var command = "panel.json 'vault 2' --deadline {contest.seconds}s"
+      command += " --max-spread {model.written(contest.max_spread())}"
+      if contest.min_scores is some(count) { command += " --min-scores {count}" }
 
-test "the result matches the model" (first: Card, review: Card, limit: Halves) {
-  with_panel(() => {
-    enter_card("first", first)
-    enter_card("review", review)
-    result = run_command("panel.json dive-7 --deadline 1s --max-spread {F64(limit) / 2.0}")
-    expect (result.exit_code, printed_average(result.stdout)) == model(first, review, limit)
-  })
+      model.Ending { exit_code, stdout, stderr, rounds } = contest.ending("vault 2")
+      expect run_command(command) == CommandResult { exit_code, stdout, stderr }
+      expect Peers.opened.size == rounds
+    })
+  }
 }
 
 // ## Interruptions

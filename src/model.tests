@@ -1,0 +1,153 @@
+// A plain model of the whole command, written from SPEC.md and README.md. It shares no code with
+// the program. Scores are in thousandths.
+
+// What a device does with a request until its judge has entered a score.
+pub table Habit | reason: Str {
+  holds         | "didn't answer in time"
+  defers        | "still deciding"
+  errs          | "answered with status 503"
+  garbles       | "sent a reply that isn't a valid score"
+  mixes_rounds  | "sent a score for another round, run or performance"
+  impersonates  | "sent a score under another name"
+}
+
+// When a judge enters their score. Most are in time, so that most rounds have a result.
+pub type Timing = at_once | soon | halfway | just_in_time | just_late | not_at_all
+
+// Whole points often tie, and the largest scores overflow an Int when they're added up.
+pub type Mark = whole(Points) | exact(Points, Thousandths) | near_largest(Thousandths)
+type Points = Int where 0 <= it <= 10
+type Thousandths = Int where 0 <= it <= 999
+
+pub data Card { mark: Mark, timing: Timing, habit: Habit }
+pub data Judge { first: Card, review: Card }
+
+// The limits that matter most are at a round's spread, or a thousandth below it.
+pub type Limit = fixed(Mark) | at_first | below_first | at_review | below_review
+
+type Extra = List<Judge> where it.size <= 9
+type Quorum = Int where 3 <= it <= 8
+type Seconds = Int where 1 <= it <= 4
+
+pub data Contest {
+  core: [Judge; 3],
+  extra: Extra,
+  limit: Limit,
+  min_scores: Quorum?,
+  seconds: Seconds,
+}
+
+pub data Ending { exit_code: Int, stdout: Text = "", stderr: Text = "", rounds: Int }
+
+pub fn Mark.units(self) -> Int {
+  match self {
+    :whole(points) => points * 1000
+    :exact(points, thousandths) => points * 1000 + thousandths
+    :near_largest(less) => Int.max_value() - less
+  }
+}
+
+// How long after a round opens the score is entered. A held request is answered at once, but any
+// other device has to wait up to half a second to be asked again.
+pub fn Card.entered_ms(self, seconds: Int) -> Int {
+  deadline = seconds * 1000
+  match @timing {
+    :at_once => 0
+    :soon => 150
+    :halfway => deadline / 2 - 20
+    :just_in_time => deadline - if @habit is :holds { 20 } else { 520 }
+    :just_late => deadline + 1
+    :not_at_all => 3_600_000
+  }
+}
+
+fn Card.counts(self) -> Bool { @timing is not :just_late | :not_at_all }
+
+pub fn Contest.judges(self) -> List<Judge> { (copy @core[..]) + @extra }
+
+// The names aren't in alphabetical order, since a report has to keep the panel's.
+pub fn name_at(seat: Int) -> Text { "judge{20 - seat}" }
+
+pub fn written(units: Int) -> Text {
+  var text = "{units / 1000}.{(units % 1000).zero_pad(3)}"
+  while text.ends_with("0") { _ = text.pop() }
+  if text.ends_with(".") { _ = text.pop() }
+  text
+}
+
+data Tally { lowest: Int, highest: Int, average: Int, spread: Int }
+
+fn tally(cards: [Card]) -> Tally? {
+  var scores = cards.filter(card => card.counts()).map(card => card.mark.units())
+  highest = scores.remove(try scores.find_max_by(score => score))
+  lowest = scores.remove(try scores.find_min_by(score => score))
+  spread = (try scores.max()) - (try scores.min())
+
+  var total: i128 = 0
+  for score in scores { total += score }
+  count = i128(scores.size)
+  average = Int(total / count) + if total % count * 2 >= count { 1 } else { 0 }
+  Tally { lowest, highest, average, spread }
+}
+
+pub fn Contest.max_spread(self) -> Int {
+  first = tally(@judges().map(judge => judge.first))?.spread else 0
+  review = tally(@judges().map(judge => judge.review))?.spread else 0
+  match @limit {
+    :fixed(mark) => mark.units()
+    :at_first => first
+    :below_first => max(first - 1, 0)
+    :at_review => review
+    :below_review => max(review - 1, 0)
+  }
+}
+
+// Returns the round's tally, or none if it has too few scores, and the lines below its headline.
+fn Contest.round(self, title: Str, cards: [Card]) -> (Tally?, Text) {
+  scored = cards.count(card => card.counts())
+  found = if scored < (@min_scores else 3) { none } else { tally(cards) }
+  var text = "{title}: {scored} of {cards.size} judges scored."
+  if found is some(sums) {
+    text += " Dropped {written(sums.lowest)} and {written(sums.highest)}."
+    text += " Spread {written(sums.spread)}, limit {written(@max_spread())}."
+  }
+
+  for seat, card in cards {
+    said = if card.counts() { written(card.mark.units()) } else { "no score ({card.habit.reason})" }
+    text += "\n  {name_at(seat)}: {said}"
+  }
+
+  (found, text + "\n")
+}
+
+pub fn Contest.ending(self, performance: Str) -> Ending {
+  judges = @judges()
+  needed = @min_scores else 3
+  if judges.size < needed {
+    stderr = "panel: a round needs {needed} scores, but the panel has only {judges.size}\n"
+    return Ending { exit_code: 2, stderr, rounds: 0 }
+  }
+
+  too_few = "{performance}: no result, as a round needs at least {needed} scores\n"
+  (opening, first_text) = @round("First round", judges.map(judge => judge.first))
+  first = opening else return Ending { exit_code: 1, stderr: too_few + first_text, rounds: 1 }
+  if first.spread <= @max_spread() {
+    stdout = "{performance}: {written(first.average)}\n{first_text}"
+    return Ending { exit_code: 0, stdout, rounds: 1 }
+  }
+
+  notice =
+    "{performance}: the spread is too wide, so a review is open for {@seconds}s\n{first_text}"
+  (closing, review_text) = @round("Review", judges.map(judge => judge.review))
+  review = closing
+    else return Ending { exit_code: 1, stderr: notice + too_few + review_text, rounds: 2 }
+
+  (exit_code, flag): (Int, Str) = if review.spread <= @max_spread() {
+    (0, "")
+  } else {
+    (3, "FLAGGED for the head judge, as the review's spread is too wide: ")
+  }
+
+  stdout = "{performance}: {flag}{written(review.average)}\n{review_text}"
+  Ending { exit_code, stdout, stderr: notice, rounds: 2 }
+}
