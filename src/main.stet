@@ -180,11 +180,17 @@ fn main() -> u8 {
   }
 
   claim before tasks.Exit.quit(code) {
-    contest.judge_performance never called
+    cli.read<Options> never returned _  // as with --help
       or (last publish returned ending and code == ending.exit_code)
   }
 
-  // Otherwise it was interrupted, and ends with an explanation and no result.
+  // Otherwise its setup was refused or it was interrupted, and it ends with no result.
+  claim if succeeds {
+    cli.read<Options> failed _
+      or (load_panel failed _ and result == 2)
+      or contest.judge_performance failed _
+  }
+
   claim if succeeds {
     contest.judge_performance never returned _ and io.write_stdout never called
   }
