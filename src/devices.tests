@@ -31,3 +31,9 @@ test "any other answer is a reason for having no score" {
   expect answer_to(:timed_out) == :no_score(:no_answer)
   expect answer_to(:not_sent(each(:peer_closed, :timed_out))) is :no_score(:unreachable(_))
 }
+
+test "a reply that time cut short is late, and one that broke off is unreadable" {
+  expect answer_to(:truncated(200, each(:timed_out, :stalled, :out_of_time)))
+    == :no_score(:no_answer)
+  expect answer_to(:truncated(200, each(:ended_early, :bad_framing))) == :no_score(:unreadable)
+}

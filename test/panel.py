@@ -14,13 +14,17 @@ release = threading.Event()
 
 
 class Device(http.server.BaseHTTPRequestHandler):
-    """The path is /NAME/FIRST/REVIEW. Each round has a score, or "held" for a 7 after `release`."""
+    """The path is /NAME/FIRST/REVIEW. Each round has a score, "held" for a 7 after `release`, or
+    "lagging" for a 7 that comes 3.5 s after the response's headers."""
 
     def do_POST(self):
         ballot = json.loads(self.rfile.read(int(self.headers["content-length"])))
         _, judge, first, review = self.path.split("/")
         score = first if ballot["round"] == "first" else review
-        if score == "held":
+        lag = 0
+        if score == "lagging":
+            lag, score = 3.5, 7
+        elif score == "held":
             held.release()
             release.wait(60)
             score = 7
@@ -29,6 +33,7 @@ class Device(http.server.BaseHTTPRequestHandler):
             self.send_response(200)
             self.send_header("content-length", str(len(body)))
             self.end_headers()
+            time.sleep(lag)
             self.wfile.write(body)
         except ConnectionError:
             pass  # The program has stopped waiting.
@@ -94,6 +99,10 @@ expect(start(["1/1", "3/3", "7/7", "9/9"], "30s"), 3, "dive-7: FLAGGED")
 
 # A very large panel.
 expect(start(["7/7"] * 500, "40s"), 0, "dive-7: 7\nFirst round: 500 of 500")
+
+# A device that's slow partway through every answer gets through, and until then isn't called wrong.
+expect(start(["7/7", "7/7", "lagging/7"], "20s"), 0, "dive-7: 7\nFirst round: 3 of 3")
+expect(start(["7/7", "7/7", "lagging/7"], "3400ms"), 1, stderr_part="didn't answer in time")
 
 # Ctrl-C ends the run by that signal, with no result.
 process = start(["7/7", "7/7", "7/7", "held/held"], "30s")
