@@ -48,6 +48,31 @@ test "a judge who is slow to answer every request still gets through" {
   expect play([[:slow(10_000, 7)]], 30s).0 == [:scored(7)]
 }
 
+// A judge who needs `needed` for every request, and gives `excuse` for one that's cut off sooner.
+data SlowJudge { needed: Duration, excuse: Problem }
+
+SlowJudge is Judges {
+  fn ask(self, judge: Str, ballot: Ballot) -> Judges.ask {
+    if tasks.sleep(@needed) is not :woke { return :no_score(@excuse) }
+    :replied(Reply { ballot, judge, score: 7 })
+  }
+}
+
+type SlowMs = Int where 1 <= it <= 600_000
+
+test "a slow judge gets through, whatever a request that's cut off looks like" (
+  ms: SlowMs,
+  excuse: Problem,
+) {
+  sim.set_max_delay(0ms)
+  needed = ms * 1ms
+
+  // The waits that are too short add up to less than twice what's needed, with the pauses on top.
+  with Judges = SlowJudge { needed, excuse } {
+    expect gather(["ann"], review, Clock.monotonic() + needed * 3 + 5s)[0].mark == :scored(7)
+  }
+}
+
 test "a score counts just before the deadline, and not at it or after it" {
   expect play([[:slow(1999, 7)], [:slow(2000, 8)], [:slow(2001, 9)]], 2s)
     == ([:scored(7), :missing(:no_answer), :missing(:no_answer)], 2s)
