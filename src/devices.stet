@@ -26,8 +26,9 @@ pub Devices is Judges {
     sent = web.Client { site, network: web.Network { connect_timeout } }.send("/", request)
     match sent {
       :response(response) => read_response(response)
-      :too_large(_, _) | :truncated(_, _) => :no_score(:unreadable)
       :timed_out | :canceled(_) => :no_score(:no_answer)
+      :truncated(_, :timed_out | :stalled | :out_of_time) => :no_score(:no_answer)
+      :too_large(_, _) | :truncated(_, _) => :no_score(:unreadable)
       :not_sent(:timed_out) => :no_score(:unreachable("couldn't connect in time"))
       :not_sent(_) | :lost(_) | :invalid(_) => :no_score(:unreachable(sent.describe()))
     }

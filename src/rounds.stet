@@ -165,7 +165,8 @@ fn ask_until_scored(judge: Str, ballot: Ballot, deadline: MonotonicTime) -> Mark
       :timed_out | :canceled => :no_answer
     }
 
-    if problem is :no_answer { patience = patience * 2 }
+    // This goes by the clock, since a request that's cut off can look like any other problem.
+    if heard.read_at - now >= patience { patience = patience * 2 }
 
     pause(min(pauses.next_delay(), deadline - heard.read_at))
   }
