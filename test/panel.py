@@ -53,7 +53,11 @@ def start(scripts, deadline, stdout=subprocess.PIPE):
     ]
     with open("panel.json", "w") as file:
         json.dump({"judges": judges}, file)
-    command = [os.environ["PROGRAM"], "panel.json", "dive-7", "--max-spread", "1.5"]
+    return start_with("panel.json", deadline, stdout)
+
+
+def start_with(panel, deadline, stdout=subprocess.PIPE):
+    command = [os.environ["PROGRAM"], panel, "dive-7", "--max-spread", "1.5"]
     return subprocess.Popen(
         command + ["--deadline", deadline], stdout=stdout, stderr=subprocess.PIPE, text=True
     )
@@ -141,6 +145,16 @@ for step in range(200):
     process.send_signal(signal.SIGINT)
     ending = (*process.communicate(timeout=20), process.returncode)
     assert ending in [(WHOLE, "", 0), ("", INTERRUPTED, -signal.SIGINT)], ending
+
+# A signal is explained too while the panel's file is still coming, as from `<(curl …)`.
+os.mkfifo("panel.pipe")
+for kind in [signal.SIGINT, signal.SIGTERM, signal.SIGHUP]:
+    process = start_with("panel.pipe", "30s")
+    with open("panel.pipe", "wb", buffering=0) as pipe:  # This waits for the program to open it.
+        pipe.write(b'{"judges": [')
+        process.send_signal(kind)
+        ending = (*process.communicate(timeout=5), process.returncode)
+    assert ending == ("", INTERRUPTED, -kind), ending
 
 # Once the judging has ended, Ctrl-C doesn't lose a result that's read late, or that's never read.
 process, reader = interrupt_stuck_result()
