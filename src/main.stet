@@ -140,6 +140,8 @@ fn publish(performance: Str, outcome: Outcome, terms: Terms) -> Ending {
   ending
 }
 
+spec fn catches_signals() -> Bool { Signals.catch called and Signals.release never called }
+
 fn main() -> u8 {
   // The judging happens once, and a result is only written if it ran to its end with enough scores.
   claim contest.judge_performance.calls.size <= 1
@@ -198,6 +200,13 @@ fn main() -> u8 {
   claim after contest.judge_performance(_, _, _, _) failed _ {
     io.print_error called and Signals.exit_with_signal called
   }
+
+  // Signals are caught for as long as the run could be waiting for a file, a judge or its reader.
+  claim never uses files except [load_panel]
+  claim never uses network except [contest.judge_performance]
+  claim before load_panel(_) { catches_signals() }
+  claim before contest.judge_performance(_, _, _, _) { catches_signals() }
+  claim before publish(_, _, _) { catches_signals() }
 
   options = cli.read<Options>("panel") catch e { return cli.report(e) }
   (panel, judges) = load_panel(options.min_scores) catch e {
