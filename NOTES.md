@@ -29,8 +29,8 @@
 - The judging ends when the command has read the last round's last score, or its deadline passes. A
   signal after that changes neither the result nor the exit code. If standard output still hasn't
   taken the result 5 s after the signal, it goes to standard error.
-- A signal before the judging starts, while the options and the panel's file are read, ends the run
-  at once with no explanation. So does a second Ctrl-C.
+- A signal in the instant before the options have been read ends the run with no explanation. A
+  second Ctrl-C ends it at once, whatever it has still to write.
 - An average that falls halfway between two thousandths is rounded up.
 - A reply's name has to match the panel's exactly. Nothing else shows who sent it, so the panel's
   URLs have to be trusted. They may be https.

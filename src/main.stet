@@ -140,6 +140,8 @@ fn publish(performance: Str, outcome: Outcome, terms: Terms) -> Ending {
   ending
 }
 
+fn explain_interruption(performance: Str) { io.print_error(report.interruption(performance)) }
+
 spec fn catches_signals() -> Bool { Signals.catch called and Signals.release never called }
 
 fn main() -> u8 {
@@ -183,14 +185,16 @@ fn main() -> u8 {
 
   claim before tasks.Exit.quit(code) {
     cli.read<Options> never returned _  // as with --help
+      or (load_panel failed _ and contest.judge_performance never called and code == 2)
       or (last publish returned ending and code == ending.exit_code)
   }
 
-  // Otherwise its setup was refused or it was interrupted, and it ends with no result.
+  // Otherwise its options were refused, or it was interrupted and says so. There's no result.
   claim if succeeds {
     cli.read<Options> failed _
-      or (load_panel failed _ and result == 2)
-      or contest.judge_performance failed _
+      or ((load_panel failed _ or contest.judge_performance failed _)
+        and explain_interruption called
+        and Signals.exit_with_signal called)
   }
 
   claim if succeeds {
@@ -201,6 +205,9 @@ fn main() -> u8 {
     io.print_error called and Signals.exit_with_signal called
   }
 
+  // Ending by the signal is the last thing that it does, so the explanation has to come first.
+  claim before Signals.exit_with_signal(_) { explain_interruption called and io.print_error called }
+
   // Signals are caught for as long as the run could be waiting for a file, a judge or its reader.
   claim never uses files except [load_panel]
   claim never uses network except [contest.judge_performance]
@@ -209,21 +216,22 @@ fn main() -> u8 {
   claim before publish(_, _, _) { catches_signals() }
 
   options = cli.read<Options>("panel") catch e { return cli.report(e) }
-  (panel, judges) = load_panel(options.min_scores) catch e {
-    return io.report(Ending.bad_setup.exit_code, "panel: {e.reason}")
-  }
-
-  terms = Terms {
-    panel,
-    time_allowed: options.deadline,
-    max_spread: options.max_spread,
-    min_scores: options.min_scores,
-  }
-
   (_, signal) = sockets.until_signal([:int, :term, :hup], grace, () => {
+    (panel, judges) = load_panel(options.min_scores) catch e {
+      // A signal stops the reading too, and then there may be nothing wrong with the file.
+      if tasks.is_canceled() { return explain_interruption(options.performance) }
+      tasks.quit(io.report(Ending.bad_setup.exit_code, "panel: {e.reason}"))
+    }
+
+    terms = Terms {
+      panel,
+      time_allowed: options.deadline,
+      max_spread: options.max_spread,
+      min_scores: options.min_scores,
+    }
+
     outcome = consult_panel(options.performance, terms, judges) catch rounds.Interrupted(_) {
-      io.print_error(report.interruption(options.performance))
-      return
+      return explain_interruption(options.performance)
     }
 
     // The judging is over, so a signal no longer changes how the run ends. It has to end in here,
@@ -232,7 +240,7 @@ fn main() -> u8 {
     tasks.quit(ending.exit_code)
   })
 
-  received = signal else panic("only a signal interrupts the judging")
+  received = signal else panic("only a signal interrupts the run")
   Signals.exit_with_signal(received)  // Shells expect a program to end by the signal it got.
   received.exit_code()
 }
