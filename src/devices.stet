@@ -13,6 +13,12 @@ pub data Devices { sites: Map<Text, web.Site> }
 
 pub Devices is Judges {
   fn ask(self, judge: Str, ballot: Ballot) -> Judges.ask {
+    // A reply is passed on just as it was decoded, so its ballot and its name are the device's own.
+    claim match result {
+      :replied(reply) => last json.decode<Reply> returned decoded and decoded == reply
+      else => json.decode<Reply> never returned _
+    }
+
     site = @sites.get(judge) else panic("every judge on the panel has a device")
 
     // The round limits the wait for an answer, and does the retrying.

@@ -119,7 +119,9 @@ fn publish(performance: Str, outcome: Outcome, terms: Terms) -> Ending {
   claim io.write_stdout.calls.size == if outcome.verdict is :too_few { 0 } else { 1 }
 
   // What doesn't reach standard output goes to standard error.
-  claim io.write_stdout returned _ or io.print_error called
+  claim io.write_stdout returned _
+    or (last report.conclusion(performance, outcome, terms) returned whole
+      and any io.print_error(shown) returned _ { shown.ends_with(whole) })
 
   text = report.conclusion(performance, outcome, terms)
   ending: Ending = match outcome.verdict {

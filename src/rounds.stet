@@ -194,6 +194,8 @@ fn pause(time: Duration) {
 }
 
 fn stop_if_interrupted() {
+  claim last tasks.Tasks.canceled returned canceled and fails == canceled
+
   if tasks.is_canceled() { fail Interrupted {} }
 }
 
