@@ -3,11 +3,29 @@
 ## Open questions
 - **How few scores are too few?** The spec doesn't say. It takes three to drop two and keep one, so
   three is the default. But one remaining score has no spread, so a round with only three scores
-  never leads to a review or a flag. The head judge can ask for more with `--min-scores`.
+  never leads to a review or a flag. A review that two of five judges miss gives 1, 5 and 9 as an
+  agreed 5. The head judge can ask for more with `--min-scores`, and a default of four would close
+  this gap, but rule out a panel of three.
 - **Does a flagged review still have a score?** It's taken that it does. The review's average is
   printed, marked as flagged, and the exit code differs from that of an agreed result.
 - **What is the scale?** The spec names diving only as an example, so a score has no upper limit.
   A slip such as 85 for 8.5 counts, and is dropped as the highest or else widens the spread.
+- **May a score that's entered in time be missed?** The spec leaves the pace of retries open, and
+  today it can be, in these ways. The report lists that judge as having no score.
+  - A device that answers 202 is asked up to half a second apart, so a score that's entered in that
+    last half second may be missed. One more request just before the deadline would narrow that.
+  - A request is given up after 3 s, in case its connection has died. So a device that takes 3.2 s
+    over every request misses a 6 s deadline. Keeping the old request open beside the new one would
+    count it, but a device would have to take several at once.
+  - A device that always takes over 2 s to accept a connection is never reached. A limit that grew
+    would reach it, but be slower to find a device that comes back to the network.
+  - A score has arrived when the command reads it. If the command is suspended past the deadline, as
+    by Ctrl-Z, unread scores are late. Counting them could let in some that really were.
+- **Are "ann" and "Ann" one judge?** They're taken as two. A device that signs with one name still
+  counts once, but one that signs with whichever name is in its URL would count twice. The panel's
+  file could be refused for names that differ only in case or spacing.
+- **May a second Ctrl-C lose a result?** It ends the run at once, as in most commands, so a result
+  that's still waiting for a stuck reader is lost. It could be ignored for those 5 s.
 
 ## Rules that must always hold
 1. A result is the average of one round's scores, less one highest and one lowest.
@@ -23,14 +41,12 @@
 ## Other rules
 - A judge's first valid score in a round is final. That judge isn't asked again in the round.
 - A round ends early only when every judge has scored.
-- A score has arrived when the command reads it, so one that's still unread at the deadline is late.
-- A device that takes over 2 s to accept a connection is tried again, like one that refuses it.
+- A review opens once standard error has taken its notice.
 - Too few scores in the first round end the run, with no review.
 - The judging ends when the command has read the last round's last score, or its deadline passes. A
   signal after that changes neither the result nor the exit code. If standard output still hasn't
   taken the result 5 s after the signal, it goes to standard error.
-- A signal in the instant before the options have been read ends the run with no explanation. A
-  second Ctrl-C ends it at once, whatever it has still to write.
+- A signal in the instant before the options have been read ends the run with no explanation.
 - An average that falls halfway between two thousandths is rounded up.
 - A reply's name has to match the panel's exactly. Nothing else shows who sent it, so the panel's
   URLs have to be trusted. They may be https.
