@@ -109,6 +109,39 @@ test "too few scores give an explanation and no result" {
   })
 }
 
+test "a split review that two of five judges miss gives no result, unless three scores will do" {
+  with_panel(() => {
+    enter_scores("first", "1 3 5 7 9")
+    enter_scores("review", "1 5 9")
+    result = run_command(dive)
+    expect result.exit_code == 1 and result.stdout == ""
+    expect result.stderr.contains("no result, as a round needs at least 4 scores\nReview: 3 of 5")
+
+    asked_for = run_command("{dive} --min-scores 3")
+    expect asked_for.exit_code == 0 and asked_for.stdout.starts_with("dive-7: 5\nReview: 3 of 5")
+  })
+}
+
+// Runs a short round with these judges, none of whom can be reached.
+fn expect_unreachable_panel(judges: [Str], options: Str, exit_code: Int, message: Str) {
+  seats = List.filled_by(judges.size, seat => (judges[seat], "http://127.0.0.1:1/{seat}"))
+  write_file("panel.json", panel_file(seats))
+  result = run_command("panel.json dive-7 --deadline 300ms --max-spread 1.5 {options}")
+  expect result.exit_code == exit_code and result.stdout == "" and result.stderr.contains(message)
+}
+
+test "a round needs four scores by default, or three from a panel of three" {
+  with_panel(() => {
+    expect_unreachable_panel(names, "", 1, "at least 4 scores")
+    expect_unreachable_panel(names, "--min-scores 3", 1, "at least 3 scores")
+    expect_unreachable_panel(names[..4], "", 1, "at least 4 scores")
+    expect_unreachable_panel(names[..3], "", 1, "at least 3 scores")
+    expect_unreachable_panel(names[..3], "--min-scores 4", 2, "needs 4 scores")
+    expect_unreachable_panel(names[..2], "", 2, "needs 3 scores, but the panel has only 2")
+    expect run_command("--help").stdout.contains("4 by default, or 3 for a panel of three")
+  })
+}
+
 test "the head judge can ask for more scores than three" {
   with_panel(() => {
     enter_scores("first", "7 7 7 7")
