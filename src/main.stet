@@ -19,11 +19,11 @@ import ./scoring { Score }
 
 // Gathers the judges' scores for one performance, and holds one review if they disagree too widely.
 data Options {
-  panel: cli.File,                 // a JSON file with each judge's name and URL
-  performance: Name,               // what the judges are asked to score
-  deadline: TimeAllowed,           // how long each round stays open, such as 30s
-  max_spread: Score,               // the widest spread that needs no review
-  min_scores: contest.Quorum = 3,  // the fewest scores that give a round a result
+  panel: cli.File,              // a JSON file with each judge's name and URL
+  performance: Name,            // what the judges are asked to score
+  deadline: TimeAllowed,        // how long each round stays open, such as 30s
+  max_spread: Score,            // the widest spread that needs no review
+  min_scores: contest.Quorum?,  // the fewest scores that give a round a result
 }
 
 Options is cli.Cli {
@@ -159,7 +159,7 @@ fn main() -> u8 {
       performance == given.performance
         and used.time_allowed == given.deadline
         and used.max_spread == given.max_spread
-        and used.min_scores == given.min_scores
+        and used.min_scores == (given.min_scores else if used.panel.size == 3 { 3 } else { 4 })
     })
       and last load_panel returned loaded
       and used.panel == loaded.0
@@ -172,6 +172,15 @@ fn main() -> u8 {
     any contest.judge_performance(_, _, performance, _) returned judged {
       report.announces(text, performance, judged.verdict)
     }
+  }
+
+  // Unless the head judge asks for it, a panel of four or more never gets a result from three
+  // scores, since the one that would remain can't disagree with anything.
+  claim before io.write_stdout(_) {
+    last contest.judge_performance(used, _, _, _) returned judged
+      and (used.panel.size < 4
+        or judged.entries.count(entry => entry.mark is :scored(_)) > 3
+        or any cli.read<Options>(_, _, _, _, _) returned given { given.min_scores == 3 })
   }
 
   // Only a review is ever flagged.
@@ -219,7 +228,7 @@ fn main() -> u8 {
 
   options = cli.read<Options>("panel") catch e { return cli.report(e) }
   (_, signal) = sockets.until_signal([:int, :term, :hup], grace, () => {
-    (panel, judges) = load_panel(options.min_scores) catch e {
+    (panel, judges) = load_panel(options.min_scores else 3) catch e {
       // A signal stops the reading too, and then there may be nothing wrong with the file.
       if tasks.is_canceled() { return explain_interruption(options.performance) }
       tasks.quit(io.report(Ending.bad_setup.exit_code, "panel: {e.reason}"))
@@ -229,7 +238,7 @@ fn main() -> u8 {
       panel,
       time_allowed: options.deadline,
       max_spread: options.max_spread,
-      min_scores: options.min_scores,
+      min_scores: options.min_scores else 3,
     }
 
     outcome = consult_panel(options.performance, terms, judges) catch rounds.Interrupted(_) {

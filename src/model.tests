@@ -102,10 +102,14 @@ pub fn Contest.max_spread(self) -> Int {
   }
 }
 
+fn Contest.needed(self) -> Int {
+  @min_scores else if @extra.is_empty() { 3 } else { 4 }
+}
+
 // Returns the round's tally, or none if it has too few scores, and the lines below its headline.
 fn Contest.round(self, title: Str, cards: [Card]) -> (Tally?, Text) {
   scored = cards.count(card => card.counts())
-  found = if scored < (@min_scores else 3) { none } else { tally(cards) }
+  found = if scored < @needed() { none } else { tally(cards) }
   var text = "{title}: {scored} of {cards.size} judges scored."
   if found is some(sums) {
     text += " Dropped {written(sums.lowest)} and {written(sums.highest)}."
@@ -122,7 +126,7 @@ fn Contest.round(self, title: Str, cards: [Card]) -> (Tally?, Text) {
 
 pub fn Contest.ending(self, performance: Str) -> Ending {
   judges = @judges()
-  needed = @min_scores else 3
+  needed = @needed()
   if judges.size < needed {
     stderr = "panel: a round needs {needed} scores, but the panel has only {judges.size}\n"
     return Ending { exit_code: 2, stderr, rounds: 0 }
