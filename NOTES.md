@@ -1,11 +1,6 @@
 # Notes
 
 ## Open questions
-- **How few scores are too few?** The spec doesn't say. It takes three to drop two and keep one, so
-  three is the default. But one remaining score has no spread, so a round with only three scores
-  never leads to a review or a flag. A review that two of five judges miss gives 1, 5 and 9 as an
-  agreed 5. The head judge can ask for more with `--min-scores`, and a default of four would close
-  this gap, but rule out a panel of three.
 - **Does a flagged review still have a score?** It's taken that it does. The review's average is
   printed, marked as flagged, and the exit code differs from that of an agreed result.
 - **What is the scale?** The spec names diving only as an example, so a score has no upper limit.
@@ -37,6 +32,7 @@
 5. A review is held exactly when the first round's spread exceeds the limit, and there's never a
    second one. If the review's spread exceeds it too, the result is flagged.
 6. With too few scores, or after an interruption, there's an explanation and no result.
+7. Unless the head judge asks for it, a panel of four or more never gets a result from three scores.
 
 ## Other rules
 - A judge's first valid score in a round is final. That judge isn't asked again in the round.

@@ -14,6 +14,11 @@ pub type Verdict = agreed(Summary) | too_wide(Summary) | too_few
 // How one round ended. A review that's `too_wide` is the result that's flagged for the head judge.
 pub data Outcome { round: Round, entries: List<Entry>, verdict: Verdict }
 
+// It takes four scores to show a spread, since three leave only one once the extremes are dropped.
+pub fn default_quorum(panel_size: Int) -> Quorum {
+  if panel_size == 3 { 3 } else { 4 }
+}
+
 pub fn has_no_repeats(names: [Text]) -> Bool {
   every later in 0..names.size {
     every earlier in 0..later { names[earlier] != names[later] }

@@ -23,7 +23,7 @@ data Options {
   performance: Name,            // what the judges are asked to score
   deadline: TimeAllowed,        // how long each round stays open, such as 30s
   max_spread: Score,            // the widest spread that needs no review
-  min_scores: contest.Quorum?,  // the fewest scores that give a round a result
+  min_scores: contest.Quorum?,  // the scores a round needs: 4 by default, or 3 for a panel of three
 }
 
 Options is cli.Cli {
@@ -228,7 +228,7 @@ fn main() -> u8 {
 
   options = cli.read<Options>("panel") catch e { return cli.report(e) }
   (_, signal) = sockets.until_signal([:int, :term, :hup], grace, () => {
-    (panel, judges) = load_panel(options.min_scores else 3) catch e {
+    (panel, judges) = load_panel(options.min_scores else scoring.fewest_scores) catch e {
       // A signal stops the reading too, and then there may be nothing wrong with the file.
       if tasks.is_canceled() { return explain_interruption(options.performance) }
       tasks.quit(io.report(Ending.bad_setup.exit_code, "panel: {e.reason}"))
@@ -238,7 +238,7 @@ fn main() -> u8 {
       panel,
       time_allowed: options.deadline,
       max_spread: options.max_spread,
-      min_scores: options.min_scores else 3,
+      min_scores: options.min_scores else contest.default_quorum(panel.size),
     }
 
     outcome = consult_panel(options.performance, terms, judges) catch rounds.Interrupted(_) {

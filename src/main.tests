@@ -96,7 +96,7 @@ test "too few scores give an explanation and no result" {
     set_peer("cy", :stall)
     set_peer("di", :status(500))
     explanation = """
-      dive-7: no result, as a round needs at least 3 scores
+      dive-7: no result, as a round needs at least 4 scores
       First round: 2 of 5 judges scored.
         ann: 7
         bo: 7
@@ -142,7 +142,7 @@ test "a round needs four scores by default, or three from a panel of three" {
   })
 }
 
-test "the head judge can ask for more scores than three" {
+test "the head judge can ask for more scores than the default" {
   with_panel(() => {
     enter_scores("first", "7 7 7 7")
     expect run_command("{dive} --min-scores 4").exit_code == 0
@@ -273,7 +273,7 @@ const interrupted = "dive-7: no result, as the run was interrupted before the ju
 test "a signal ends the first round with no result, though enough judges have scored" {
   signal: unix.SignalKind = each(:int, :term, :hup)
   with_panel(() => {
-    enter_scores("first", "7 7 7")
+    enter_scores("first", "7 7 7 7")
     set_peer("ed", :stall)
     process = start_command(dive)
     wait(1s)

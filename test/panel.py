@@ -109,14 +109,14 @@ expect(start(["7/7", "7/7", "lagging/7"], "20s"), 0, "dive-7: 7\nFirst round: 3 
 expect(start(["7/7", "7/7", "lagging/7"], "3400ms"), 1, stderr_part="didn't answer in time")
 
 # Ctrl-C ends the run by that signal, with no result.
-process = start(["7/7", "7/7", "7/7", "held/held"], "30s")
+process = start(["7/7"] * 4 + ["held/held"], "30s")
 assert held.acquire(timeout=20)
 process.send_signal(signal.SIGINT)
 expect(process, -signal.SIGINT, stderr_part="interrupted")
 
 # The round lasts until the deadline, and goes on without the judge who is silent.
 began = time.monotonic()
-expect(start(["7/7", "7/7", "7/7", "held/held"], "2s"), 0, "dive-7: 7\nFirst round: 3 of 4")
+expect(start(["7/7"] * 4 + ["held/held"], "2s"), 0, "dive-7: 7\nFirst round: 4 of 5")
 assert 2 <= time.monotonic() - began < 10
 assert held.acquire(timeout=20)
 
