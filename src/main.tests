@@ -161,6 +161,28 @@ test "a device that comes back before the deadline is counted" {
   })
 }
 
+test "a score that's entered shortly before the deadline counts, on a device that answers 202" {
+  entered = each(2850ms, 2900ms)
+  with_panel(() => {
+    sim.set_max_delay(0ms)
+    enter_scores("first", "7 7 7 7")
+    process = start_command("panel.json dive-7 --deadline 3s --max-spread 1.5")
+    wait(entered)
+    enter_scores("first", "7 7 7 7 8")
+    expect process.wait_for_exit(1s) == 0 and process.stdout().contains("ed: 8")
+  })
+}
+
+test "a device that takes over 3 s for every request counts" {
+  (delay_ms, deadline): (Int, Duration) = each((3200, 6s), (7000, 10s))
+  with_panel(() => {
+    enter_scores("first", "7 7 7 7 8")
+    Peers.delays_ms["ed"] = delay_ms
+    result = run_command("panel.json dive-7 --deadline {deadline} --max-spread 1.5")
+    expect result.exit_code == 0 and result.stdout.contains("ed: 8")
+  })
+}
+
 test "a result that can't be written goes to standard error" {
   with_panel(() => {
     enter_scores("first", "7 7 7 7 7")
