@@ -48,14 +48,14 @@ pub fn Mark.units(self) -> Int {
 }
 
 // How long after a round opens the score is entered. A held request is answered at once, but any
-// other device has to wait up to half a second to be asked again.
+// other device is only promised to count if that's 0.1 s before the deadline.
 pub fn Card.entered_ms(self, seconds: Int) -> Int {
   deadline = seconds * 1000
   match @timing {
     :at_once => 0
     :soon => 150
     :halfway => deadline / 2 - 20
-    :just_in_time => deadline - if @habit is :holds { 20 } else { 520 }
+    :just_in_time => deadline - if @habit is :holds { 20 } else { 100 }
     :just_late => deadline + 1
     :not_at_all => 3_600_000
   }

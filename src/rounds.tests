@@ -1,4 +1,5 @@
 import sim
+import ./scoring
 import ./fake_judges { FakeJudges, Move }
 
 with Judges = FakeJudges {}
@@ -67,9 +68,116 @@ test "a slow judge gets through, whatever a request that's cut off looks like" (
   sim.set_max_delay(0ms)
   needed = ms * 1ms
 
-  // The waits that are too short add up to less than twice what's needed, with the pauses on top.
   with Judges = SlowJudge { needed, excuse } {
-    expect gather(["ann"], review, Clock.monotonic() + needed * 3 + 5s)[0].mark == :scored(7)
+    expect gather(["ann"], review, Clock.monotonic() + needed + 1ms)[0].mark == :scored(7)
+  }
+}
+
+// A judge whose score is entered at `entered`. Until then the device holds a request, or else says
+// that it's not ready. Its answer takes `lag` to come back.
+data TimedJudge { entered: MonotonicTime, holds: Bool, lag: Duration }
+
+TimedJudge is Judges {
+  fn ask(self, judge: Str, ballot: Ballot) -> Judges.ask {
+    early_by = max(@entered - Clock.monotonic(), 0s)
+    if tasks.sleep(@lag + if @holds { early_by } else { 0s }) is not :woke {
+      return :no_score(:no_answer)
+    }
+
+    if early_by > 0s and not @holds { return :no_score(:not_ready) }
+    :replied(Reply { ballot, judge, score: 7 })
+  }
+}
+
+type RoundMs = Int where 1 <= it <= 25_000
+type LeadMs = Int where 100 <= it <= 700
+type LagMs = Int where 0 <= it <= 20
+
+test "a score that's entered at least 0.1 s before the deadline counts" (
+  entered_ms: RoundMs,
+  lead_ms: LeadMs,
+  lag_ms: LagMs,
+  holds: Bool,
+) {
+  sim.set_max_delay(0ms)
+  for lead in [100ms, lead_ms * 1ms] {
+    entered = Clock.monotonic() + entered_ms * 1ms
+    with Judges = TimedJudge { entered, holds, lag: lag_ms * 1ms } {
+      expect gather(["ann"], review, entered + lead)[0].mark == :scored(7)
+    }
+  }
+}
+
+// What a device does with one request. Steps of 50 ms bring ties, with each other and the deadline.
+data Turn { steps: Steps, says: Says }
+type Steps = Int where 0 <= it <= 300
+type Says = score | not_ready | not_ready_at_once | first_round_score
+
+// A request, and when its answer is due, whether or not anyone is still listening by then.
+data Request { sent: MonotonicTime, due: MonotonicTime, score: Score? }
+
+// Takes the turns in order, and after them is never ready. Each request gets a different score.
+shared type ErraticJudge { turns: List<Turn>, requests: List<Request> = [] }
+
+ErraticJudge is Judges {
+  fn ask(edit self, judge: Str, ballot: Ballot) -> Judges.ask {
+    turn = @turns.get(@requests.size) else Turn { steps: 0, says: :not_ready }
+    ms = if turn.says is :not_ready_at_once { 0 } else { turn.steps * 50 }
+    score: Score = scoring.Points.units(@requests.size)
+    sent = Clock.monotonic()
+    @requests.push(Request {
+      sent,
+      due: sent + ms * 1ms,
+      score: if turn.says is :score { score } else { none },
+    })
+
+    Sim.delay(ms)
+    match turn.says {
+      :score => :replied(Reply { ballot, judge, score })
+      :first_round_score =>
+        :replied(Reply { ballot: Ballot { ..ballot, round: :first }, judge, score })
+      :not_ready | :not_ready_at_once => :no_score(:not_ready)
+    }
+  }
+}
+
+test "the first valid answer to any request is the score, and ends the round" (
+  turns: List<Turn>,
+  allowed: Steps,
+) {
+  sim.set_max_delay(0ms)
+  deadline = Clock.monotonic() + allowed * 100ms
+  with Judges = ErraticJudge { turns } {
+    [entry] = gather(["ann"], review, deadline) else panic("each judge has one entry")
+    in_time =
+      Judges.requests.filter(request => request.score is not none and request.due < deadline)
+    end = in_time.map(request => request.due).min() else deadline
+    expect Clock.monotonic() == end
+    match entry.mark {
+      :scored(score) => expect in_time.any(request => request.due == end and request.score == score)
+      :missing(_) => expect in_time.is_empty()
+    }
+  }
+}
+
+test "until the last half second, a request follows an answer or a doubling wait, and a pause" (
+  turns: List<Turn>,
+  allowed: Steps,
+) {
+  sim.set_max_delay(0ms)
+  deadline = Clock.monotonic() + allowed * 100ms
+  with Judges = ErraticJudge { turns } {
+    _ = gather(["ann"], review, deadline)
+    var wait = 3s, longest = 100ms
+    for at, request in Judges.requests {
+      pause_start = min(request.due, request.sent + wait)
+      next = Judges.requests.get(at + 1)?.sent
+      expect (next else Clock.monotonic()) <= pause_start + longest
+      if next is some(sent) and sent < deadline - 500ms { expect sent >= pause_start + longest / 2 }
+
+      if request.due >= request.sent + wait { wait = wait * 2 }
+      longest = min(longest * 2, 500ms)
+    }
   }
 }
 
