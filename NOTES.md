@@ -9,9 +9,6 @@
   today it can be, in these ways. The report lists that judge as having no score.
   - A device that answers 202 is asked up to half a second apart, so a score that's entered in that
     last half second may be missed. One more request just before the deadline would narrow that.
-  - A request is given up after 3 s, in case its connection has died. So a device that takes 3.2 s
-    over every request misses a 6 s deadline. Keeping the old request open beside the new one would
-    count it, but a device would have to take several at once.
   - A device that always takes over 2 s to accept a connection is never reached. A limit that grew
     would reach it, but be slower to find a device that comes back to the network.
   - A score has arrived when the command reads it. If the command is suspended past the deadline, as
@@ -24,9 +21,9 @@
 
 ## Rules that must always hold
 1. A result is the average of one round's scores, less one highest and one lowest.
-2. Each judge counts at most once in a round.
-3. A score that comes after the deadline doesn't count, and no judge can hold up the others or keep
-   the round open.
+2. However many requests a judge answers, that judge counts once in a round, and only for that round.
+3. A valid answer that's read before the deadline is never lost, and nothing that's read later counts.
+   No judge can hold up the others or keep the round open.
 4. A review's result comes from review scores alone. A first-round score never fills a gap or slips
    in late.
 5. A review is held exactly when the first round's spread exceeds the limit, and there's never a
@@ -35,7 +32,8 @@
 7. Unless the head judge asks for it, a panel of four or more never gets a result from three scores.
 
 ## Other rules
-- A judge's first valid score in a round is final. That judge isn't asked again in the round.
+- A judge with no score is reported with the latest problem. Going unanswered for as long as it takes
+  to bring another request is one.
 - A round ends early only when every judge has scored.
 - A review opens once standard error has taken its notice.
 - Too few scores in the first round end the run, with no review.

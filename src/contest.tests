@@ -92,6 +92,22 @@ test "whatever is lost or delayed, a round has only its own scores, each from it
   }
 }
 
+test "whatever is lost or delayed, a judge with several requests open counts once, for that round" {
+  for seat, judge in five.panel {
+    score = scoring.Points.units(seat * 2000)
+    Judges.script(judge, :first, [:slow(11_000, 99), :slow(4000, score)])
+    Judges.script(judge, :review, [:slow(6000, 5), :slow(2900, 5)])
+  }
+
+  outcome = simulate(() => play())
+  expect outcome.entries.map(entry => entry.judge) == five.panel
+  for seat, entry in outcome.entries {
+    if entry.mark is :scored(score) {
+      expect score.units == if outcome.round is :first { seat * 2000 } else { 5000 }
+    }
+  }
+}
+
 test "a panel can't have a judge twice" {
   expect has_no_repeats(["ann", "bo", "cy"])
   expect not has_no_repeats(["ann", "bo", "ann"])

@@ -199,8 +199,8 @@ test "a first-round score that arrives during the review doesn't slip into it" {
     enter_scores("first", "1 3 7 9 5")
     enter_scores("review", "6 6")
 
-    // Ed's second request goes out after about 3 s, so its answer comes 2 s into the review.
-    set_peer("ed", :slow(4s))
+    // The answer to Ed's first request comes 2 s into the review.
+    set_peer("ed", :slow(7s))
     result = run_command(dive)
     expect result.exit_code == 1 and result.stdout == ""
     expect result.stderr.contains("First round: 4 of 5")

@@ -5,12 +5,10 @@ import ./ballots { Ballot, Rejection, Reply }
 import ./scoring { Score }
 
 const first_pause = 100ms
-
-// A score that's entered during the last pause before the deadline is missed, so pauses stay short.
 const longest_pause = 500ms
 
-// How long to wait for one answer. Giving up replaces a connection that has silently died, and the
-// wait doubles each time, so that a judge on a slow link still gets through.
+// How long a request goes unanswered before another is sent, in case its connection has silently
+// died. It stays open meanwhile. The wait doubles each time, so that few are ever open at once.
 const first_patience = 3s
 
 pub port Judges {
@@ -36,12 +34,41 @@ pub data Interrupted {}
 // What came of one request, and the time just after that was read.
 data Heard { answer: Judges.ask, read_at: MonotonicTime }
 
+// What was learned of a judge, and when.
+data Finding { mark: Mark, at: MonotonicTime }
+
+// The waits between one judge's requests in one round.
+type Pace { pauses: backoff.Backoff, patience: Duration = first_patience }
+
 // The score in what was heard, if that's a reply which was read before the deadline, is signed by
 // this judge and is on this ballot.
 spec fn good_score(heard: Heard, judge: Str, ballot: Ballot, deadline: MonotonicTime) -> Score? {
   :replied(reply) = heard.answer else return none
   is_good = heard.read_at < deadline and reply.judge == judge and reply.ballot == ballot
   if is_good { reply.score } else { none }
+}
+
+// Whether the finding has the first good score that this judge's requests brought. If they brought
+// none, it has to be missing.
+spec fn has_first_score(
+  found: Finding?,
+  judge: Str,
+  ballot: Ballot,
+  deadline: MonotonicTime,
+) -> Bool {
+  (every listen(asked, _, _) returned heard {
+    asked == judge
+      and (if good_score(heard, judge, ballot, deadline) is not none {
+        found is some(first) and first.mark is :scored(_) and first.at <= heard.read_at
+      })
+  })
+    and (if found is some(first) and first.mark is :scored(score) {
+      any listen(asked, _, _) returned heard {
+        asked == judge
+          and good_score(heard, judge, ballot, deadline) == score
+          and heard.read_at == first.at
+      }
+    })
 }
 
 pub fn deadline_after(time: Duration) -> MonotonicTime {
@@ -68,12 +95,12 @@ pub fn gather(judges: [Text], ballot: Ballot, deadline: MonotonicTime) -> List<E
     }
   }
 
-  // Every good score that's read before the deadline counts.
+  // A judge has a score if any good one was read before the deadline.
   claim never uses Judges.ask except [listen]
   claim if succeeds {
     every listen(judge, _, _) returned heard {
-      if good_score(heard, judge, ballot, deadline) is some(score) {
-        result.has(Entry { judge, mark: :scored(score) })
+      if good_score(heard, judge, ballot, deadline) is not none {
+        any entry in result { entry.judge == judge and entry.mark is :scored(_) }
       }
     }
   }
@@ -94,16 +121,20 @@ pub fn gather(judges: [Text], ballot: Ballot, deadline: MonotonicTime) -> List<E
   claim before Judges.ask(_, sent) { sent == ballot }
   claim if succeeds {
     every entry in result {
-      any ask_until_scored(judge, _, until) returned mark {
-        judge == entry.judge and until == deadline and mark == entry.mark
+      any ask_until_scored(judge, _, until, _) returned found {
+        judge == entry.judge and until == deadline and found.mark == entry.mark
       }
     }
   }
 
-  claim fails == (stop_if_interrupted failed _)
+  claim if fails { tasks.Tasks.canceled returned true } else { stop_if_interrupted returned _ }
 
   entries = tasks.map(judges, judge => {
-    Entry { judge, mark: ask_until_scored(judge, ballot, deadline) }
+    var pace = Pace {
+      pauses: backoff.Backoff.new(first_delay: first_pause, max_delay: longest_pause),
+    }
+
+    Entry { judge, mark: ask_until_scored(judge, ballot, deadline, edit pace).mark }
   })
 
   stop_if_interrupted()
@@ -111,70 +142,122 @@ pub fn gather(judges: [Text], ballot: Ballot, deadline: MonotonicTime) -> List<E
 }
 
 // Keeps asking until the judge gives a score that counts, or the deadline passes.
-fn ask_until_scored(judge: Str, ballot: Ballot, deadline: MonotonicTime) -> Mark {
-  claim if succeeds and result is :scored(score) {
-    last Judges.ask returned :replied(reply)
-      and reply.judge == judge
-      and reply.ballot == ballot
-      and reply.score == score
+fn ask_until_scored(
+  judge: Str,
+  ballot: Ballot,
+  deadline: MonotonicTime,
+  edit pace: Pace,
+) -> Finding {
+  claim if succeeds and result.mark is :scored(score) {
+    any Judges.ask(_, _) returned answer { answer == :replied(Reply { ballot, judge, score }) }
   }
 
   // The first good score is the mark, and without one the asking lasts until the deadline.
-  claim every listen(asked, _, _) returned heard {
-    asked == judge
-      and (if good_score(heard, judge, ballot, deadline) is some(score) {
-        succeeds and result == :scored(score)
-      })
+  claim has_first_score(if succeeds { result } else { none }, judge, ballot, deadline)
+  claim if succeeds and result.mark is :missing(_) {
+    any read_clock() returned now { now >= deadline }
   }
 
-  claim if succeeds {
-    match result {
-      :scored(score) => last listen(judge, ballot, _) returned heard
-        and good_score(heard, judge, ballot, deadline) == score
-      :missing(_) => last read_clock returned now and now >= deadline
-    }
-  }
-
-  // A judge is asked if there's any time to do so, and never goes two pauses without a request.
+  // A judge is asked if there's any time to do so.
   claim listen called
-    or (read_clock.calls.size == 1 and last read_clock returned now and now >= deadline)
-  claim before pause(_) { pause.calls.size < listen.calls.size }
+    or (read_clock.calls.size == 1 and any read_clock() returned now { now >= deadline })
+  claim before Judges.ask(_, sent) { sent == ballot }
 
-  // No wait is set to end after the deadline, so a judge can't keep the round open.
-  claim before listen(_, _, time) { fits_before(time, deadline) }
-  claim before pause(time) { fits_before(time, deadline) }
-  claim fails == (stop_if_interrupted failed _)
+  // Each request may take until the deadline, and no wait is set to end after it.
+  claim before request(_, _, _, until) { until == deadline }
+  claim before pause_until(end) { end <= deadline }
+  claim if fails { tasks.Tasks.canceled returned true }
 
-  var pauses = backoff.Backoff.new(first_delay: first_pause, max_delay: longest_pause)
-  var patience = first_patience, problem = Problem.no_answer
+  var found = Finding { mark: :missing(:no_answer), at: MonotonicTime.distant_past() }
   loop {
     invariant listen called or read_clock never called
 
     now = read_clock()
-    if now >= deadline { return :missing(problem) }
+    if now >= deadline { return found }
 
-    heard = listen(judge, ballot, min(patience, deadline - now))
+    overdue = now + pace.patience
+    (later, heard) = tasks.all(
+      () => follow_up(judge, ballot, overdue, deadline, edit pace),
+      () => request(judge, ballot, overdue, deadline),
+    )
+
+    if later is some(finding) { found = prevailing(found, finding) }
 
     // Even a good reply is too late once the deadline has passed.
-    if heard.read_at >= deadline { return :missing(problem) }
-
-    problem = match heard.answer {
-      :replied(reply) => :rejected(reply.rejection(judge, ballot) else return :scored(reply.score))
-      :no_score(reason) => reason
-      :malformed => :unreadable
-      :timed_out | :canceled => :no_answer
+    if heard.read_at < deadline {
+      found = prevailing(found, Finding { mark: heard.mark(judge, ballot), at: heard.read_at })
     }
 
-    // This goes by the clock, since a request that's cut off can look like any other problem.
-    if heard.read_at - now >= patience { patience = patience * 2 }
+    if found.mark is :scored(_) { return found }
 
-    pause(min(pauses.next_delay(), deadline - heard.read_at))
+    pause_until(pace.next_request(read_clock(), deadline))
   }
 }
 
-// Whether a wait that starts at the clock's latest reading ends by the deadline.
-spec fn fits_before(time: Duration, deadline: MonotonicTime) -> Bool {
-  last read_clock returned now and now < deadline and time <= deadline - now
+// Runs beside `follow_up`, and cancels it unless the request ends overdue and with no score.
+fn request(judge: Str, ballot: Ballot, overdue: MonotonicTime, deadline: MonotonicTime) -> Heard {
+  claim before listen(_, _, time) { last read_clock returned now and time == deadline - now }
+
+  heard = listen(judge, ballot, deadline - read_clock())
+  if heard.read_at < overdue or heard.mark(judge, ballot) is :scored(_) { tasks.cancel_siblings() }
+  heard
+}
+
+// Runs beside `request`, takes over the asking once that's overdue, and cancels it on getting a
+// score. Returns none if it wasn't needed.
+fn follow_up(
+  judge: Str,
+  ballot: Ballot,
+  overdue: MonotonicTime,
+  deadline: MonotonicTime,
+  edit pace: Pace,
+) -> Finding? {
+  claim has_first_score(result, judge, ballot, deadline)
+  claim if result is some(found) and found.mark is :scored(score) {
+    any Judges.ask(_, _) returned answer { answer == :replied(Reply { ballot, judge, score }) }
+  }
+
+  claim before Judges.ask(_, sent) { sent == ballot }
+  claim before request(_, _, _, until) { until == deadline }
+  claim before pause_until(end) { end <= deadline }
+
+  if overdue >= deadline { return none }
+
+  found = {
+    pause_until(overdue)
+    pace.patience = pace.patience * 2
+    pause_until(pace.next_request(read_clock(), deadline))
+    ask_until_scored(judge, ballot, deadline, edit pace)
+  } catch Interrupted(_) {
+    return none  // An earlier request canceled this, or else the caller is interrupted too.
+  }
+
+  if found.mark is :scored(_) { tasks.cancel_siblings() }
+  prevailing(Finding { mark: :missing(:no_answer), at: overdue }, found)
+}
+
+// When a pause that starts now should end.
+fn Pace.next_request(edit self, now: MonotonicTime, deadline: MonotonicTime) -> MonotonicTime {
+  min(now + @pauses.next_delay(), deadline)
+}
+
+// The first score is final, and until there is one the latest problem stands.
+fn prevailing(a: Finding, b: Finding) -> Finding {
+  match (a.mark, b.mark) {
+    (:scored(_), :scored(_)) => if b.at < a.at { b } else { a }
+    (:scored(_), :missing(_)) => a
+    (:missing(_), :scored(_)) => b
+    (:missing(_), :missing(_)) => if b.at < a.at { a } else { b }
+  }
+}
+
+fn Heard.mark(self, judge: Str, ballot: Ballot) -> Mark {
+  :missing(match @answer {
+    :replied(reply) => :rejected(reply.rejection(judge, ballot) else return :scored(reply.score))
+    :no_score(reason) => reason
+    :malformed => :unreadable
+    :timed_out | :canceled => :no_answer
+  })
 }
 
 // Sends one request, and waits at most `time` for the answer.
@@ -188,9 +271,11 @@ fn listen(judge: Str, ballot: Ballot, time: Duration) -> Heard {
   Heard { answer, read_at: read_clock() }
 }
 
-fn pause(time: Duration) {
-  _ = tasks.sleep(time)  // Only an interruption ends it early.
-  stop_if_interrupted()
+fn pause_until(end: MonotonicTime) {
+  claim last tasks.Tasks.canceled returned canceled and fails == canceled
+
+  _ = tasks.sleep(end - read_clock())  // Only a cancel ends it early.
+  if tasks.is_canceled() { fail Interrupted {} }
 }
 
 fn stop_if_interrupted() {

@@ -41,8 +41,22 @@ test "a silent judge holds up nobody, and is given up at the deadline" {
   expect play([[:silent], [:score(8)]], 30s) == ([:missing(:no_answer), :scored(8)], 30s)
 }
 
-test "a request that's never answered is replaced" {
+test "a request that's never answered is followed by another" {
   expect play([[:silent, :score(7)]], 5s).0 == [:scored(7)]
+}
+
+test "a request that's overdue is reported as unanswered, until it brings a problem of its own" {
+  expect play([[:down, :silent]], 5s).0 == [:missing(:no_answer)]
+  with Judges = ErraticJudge { turns: List.filled(2, Turn { steps: 64, says: :not_ready }) } {
+    expect gather(["ann"], review, Clock.monotonic() + 6s)[0].mark == :missing(:not_ready)
+  }
+}
+
+test "of a judge's differing answers, the first to be read is final" {
+  expect play(
+    [[:slow(4000, 7), :slow(2000, 1)], [:slow(6000, 1), :slow(2000, 8)], [:slow(8000, 9)]],
+    30s,
+  ) == ([:scored(7), :scored(8), :scored(9)], 8s)
 }
 
 test "a judge who is slow to answer every request still gets through" {
@@ -224,10 +238,11 @@ test "a judge can't score again from another seat" {
 }
 
 test "an interrupted round ends at once, and gives no entries" {
+  delay = each(1s, 3020ms, 4s, 25s)  // By the last, the silent judge has four requests open.
   start = Clock.monotonic()
   expect tasks.cancel_when(
-    () => play([[:score(7)], [:silent], [:down]], 30s),
-    () => { _ = tasks.sleep(1s) },
+    () => play([[:score(7)], [:silent], [:down], [:silent, :down]], 30s),
+    () => { _ = tasks.sleep(delay) },
   ) fails Interrupted {}
-  expect Clock.monotonic() - start < 1100ms
+  expect Clock.monotonic() - start < delay + 100ms
 }

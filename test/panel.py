@@ -11,11 +11,13 @@ import time
 PORT = int(os.environ["PORT"])
 held = threading.Semaphore(0)  # Counts the requests that are being held.
 release = threading.Event()
+flaky_runs = set()
 
 
 class Device(http.server.BaseHTTPRequestHandler):
-    """The path is /NAME/FIRST/REVIEW. Each round has a score, "held" for a 7 after `release`, or
-    "lagging" for a 7 that comes 3.5 s after the response's headers."""
+    """The path is /NAME/FIRST/REVIEW. Each round has a score, "held" for a 7 after `release`,
+    "lagging" for a 7 that comes 3.5 s after the response's headers, or "flaky" for a 7 in answer to
+    any request but the first."""
 
     def do_POST(self):
         ballot = json.loads(self.rfile.read(int(self.headers["content-length"])))
@@ -24,6 +26,11 @@ class Device(http.server.BaseHTTPRequestHandler):
         lag = 0
         if score == "lagging":
             lag, score = 3.5, 7
+        elif score == "flaky":
+            if ballot["run"] not in flaky_runs:
+                flaky_runs.add(ballot["run"])
+                time.sleep(60)
+            score = 7
         elif score == "held":
             held.release()
             release.wait(60)
@@ -105,8 +112,13 @@ expect(start(["1/1", "3/3", "7/7", "9/9"], "30s"), 3, "dive-7: FLAGGED")
 expect(start(["7/7"] * 500, "40s"), 0, "dive-7: 7\nFirst round: 500 of 500")
 
 # A device that's slow partway through every answer gets through, and until then isn't called wrong.
-expect(start(["7/7", "7/7", "lagging/7"], "20s"), 0, "dive-7: 7\nFirst round: 3 of 3")
+expect(start(["7/7", "7/7", "lagging/7"], "6s"), 0, "dive-7: 7\nFirst round: 3 of 3")
 expect(start(["7/7", "7/7", "lagging/7"], "3400ms"), 1, stderr_part="didn't answer in time")
+
+# A judge whose first request dies is asked again, and that request doesn't keep the round open.
+began = time.monotonic()
+expect(start(["7/7", "7/7", "flaky/7"], "30s"), 0, "dive-7: 7\nFirst round: 3 of 3")
+assert 3 <= time.monotonic() - began < 6
 
 # Ctrl-C ends the run by that signal, with no result.
 process = start(["7/7"] * 4 + ["held/held"], "30s")
