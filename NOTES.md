@@ -7,8 +7,6 @@
   A slip such as 85 for 8.5 counts, and is dropped as the highest or else widens the spread.
 - **May a score that's entered in time be missed?** The spec leaves the pace of retries open, and
   today it can be, in these ways. The report lists that judge as having no score.
-  - A device that answers 202 is asked up to half a second apart, so a score that's entered in that
-    last half second may be missed. One more request just before the deadline would narrow that.
   - A device that always takes over 2 s to accept a connection is never reached. A limit that grew
     would reach it, but be slower to find a device that comes back to the network.
   - A score has arrived when the command reads it. If the command is suspended past the deadline, as

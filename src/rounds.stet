@@ -7,6 +7,11 @@ import ./scoring { Score }
 const first_pause = 100ms
 const longest_pause = 500ms
 
+// A score that's entered this long before the deadline has to count, so from then on pauses are
+// brief. That leaves time for a request that just misses it, a pause and one more, at 20 ms each.
+const last_call = 100ms
+const brief_pause = 20ms
+
 // How long a request goes unanswered before another is sent, in case its connection has silently
 // died. It stays open meanwhile. The wait doubles each time, so that few are ever open at once.
 const first_patience = 3s
@@ -238,7 +243,8 @@ fn follow_up(
 
 // When a pause that starts now should end.
 fn Pace.next_request(edit self, now: MonotonicTime, deadline: MonotonicTime) -> MonotonicTime {
-  min(now + @pauses.next_delay(), deadline)
+  latest = min(max(deadline - last_call, now + brief_pause), deadline)
+  min(now + @pauses.next_delay(), latest)
 }
 
 // The first score is final, and until there is one the latest problem stands.
