@@ -452,6 +452,25 @@ test "a bad command line is refused" {
   })
 }
 
+test "names that differ only in case or spacing are refused, and both are shown" {
+  with_panel(() => {
+    expect_unreachable_panel(["ann", "bo", "cy", "di", "Ann"], "", 2, `same name: "ann" and "Ann"`)
+    expect_unreachable_panel(
+      ["Ann Lee", "bo", "annlee ", "di", "ed"],
+      "",
+      2,
+      `same name: "Ann Lee" and "annlee "`,
+    )
+    expect_unreachable_panel(
+      ["Émile", "bo", "cy", "émile", "ed"],
+      "",
+      2,
+      `same name: "Émile" and "émile"`,
+    )
+    expect_unreachable_panel(["Emile", "Émile", "ann", "anna"], "", 1, "at least 4 scores")
+  })
+}
+
 test "a bad panel is refused" {
   with_panel(() => {
     url = peer_address("ann")
