@@ -471,6 +471,60 @@ test "names that differ only in case or spacing are refused, and both are shown"
   })
 }
 
+// A letter of a name, and the ways to write it. Few letters, so that names are often the same.
+table Letter | lower: Str | upper: Str {
+  e          | "e"        | "E"
+  acute      | "é"        | "É"
+  combining  | "e\u{301}" | "E\u{301}"
+  sigma      | "ς"        | "Σ"
+  zhe        | "ж"        | "Ж"
+  quote      | "\""       | "\""
+}
+
+table Gap     | text: Str {
+  closed      | ""
+  space       | " "
+  wide        | "  "
+  no_break    | "\u{a0}"
+  ideographic | "\u{3000}"
+}
+
+data Glyph { before: Gap, letter: Letter, is_upper: Bool, after: Gap }
+type Spelling = List<Glyph> where 1 <= it.size <= 2
+
+fn written(spelling: [Glyph]) -> Text {
+  spelling
+    .map(glyph => {
+      letter = if glyph.is_upper { glyph.letter.upper } else { glyph.letter.lower }
+      "{glyph.before.text}{letter}{glyph.after.text}"
+    })
+    .join("")
+}
+
+fn letters(spelling: [Glyph]) -> List<Letter> {
+  spelling.map(glyph => if glyph.letter is :combining { Letter.acute } else { glyph.letter })
+}
+
+test "nobody is asked if two names have the same letters, and any other panel is accepted" (
+  spellings: [Spelling; 3],
+) {
+  with_panel(() => {
+    listed = spellings.map(spelling => written(spelling))
+    write_file("panel.json", panel_file(listed.map(name => (name[..], peer_address("desk")))))
+    result = run_command("panel.json dive-7 --deadline 50ms --max-spread 1.5")
+    for (a, b) in [(0, 1), (0, 2), (1, 2)] {
+      if letters(spellings[a]) == letters(spellings[b]) {
+        stderr = "panel: two judges have the same name: \"{listed[a]}\" and \"{listed[b]}\"\n"
+        expect result == CommandResult { exit_code: 2, stderr }
+        expect Peers.runs.is_empty()
+        return
+      }
+    }
+
+    expect result.exit_code == 1 and Peers.runs.size == 1
+  })
+}
+
 test "a bad panel is refused" {
   with_panel(() => {
     url = peer_address("ann")
