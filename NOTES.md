@@ -11,9 +11,6 @@
     would reach it, but be slower to find a device that comes back to the network.
   - A score has arrived when the command reads it. If the command is suspended past the deadline, as
     by Ctrl-Z, unread scores are late. Counting them could let in some that really were.
-- **Are "ann" and "Ann" one judge?** They're taken as two. A device that signs with one name still
-  counts once, but one that signs with whichever name is in its URL would count twice. The panel's
-  file could be refused for names that differ only in case or spacing.
 - **May a second Ctrl-C lose a result?** It ends the run at once, as in most commands, so a result
   that's still waiting for a stuck reader is lost. It could be ignored for those 5 s.
 
@@ -43,4 +40,7 @@
 - A reply's name has to match the panel's exactly. Nothing else shows who sent it, so the panel's
   URLs have to be trusted. They may be https.
 - A panel with fewer judges than `--min-scores` is refused before anyone is asked.
+- When names are compared, any Unicode whitespace is a space, but a zero-width character isn't. An
+  accented letter is the same whether it's typed as one character or two. Letter case follows
+  Unicode's default rules, so "ß" is "ss", but Turkish "İ" isn't "i".
 - A judge's name or a performance can't be blank or have control characters.

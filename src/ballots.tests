@@ -4,7 +4,7 @@ fn from_ann(ballot: Ballot) -> Reply { Reply { ballot, judge: "ann", score: 7.5 
 
 test "a reply counts for the judge who signed it, and for no other" {
   expect from_ann(review).rejection("ann", review) is none
-  expect from_ann(review).rejection("bo", review) == :other_judge
+  expect from_ann(review).rejection(each("bo", "Ann", "ann "), review) == :other_judge
 }
 
 test "a reply for another round, run or performance doesn't count" {

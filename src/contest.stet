@@ -1,9 +1,10 @@
 // Judging one performance: a first round, and one review if the panel disagrees too widely.
+import unicode
 import ./ballots { Ballot, Reply, Round }
 import ./rounds { Entry, Judges }
 import ./scoring { Score, Summary }
 
-pub type Panel = List<Text> where has_no_repeats(it)
+pub type Panel = List<Text> where find_namesakes(it) is none
 pub type Quorum = Int where it >= scoring.fewest_scores
 
 // What the head judge has decided. Each round gets the whole of `time_allowed`.
@@ -19,10 +20,14 @@ pub fn default_quorum(panel_size: Int) -> Quorum {
   if panel_size == 3 { 3 } else { 4 }
 }
 
-pub fn has_no_repeats(names: [Text]) -> Bool {
-  every later in 0..names.size {
-    every earlier in 0..later { names[earlier] != names[later] }
+// Returns the first two names that are the same, apart from spaces and letter case.
+pub fn find_namesakes(names: [Text]) -> (Text, Text)? {
+  keys = names.map(name => unicode.name_key(unicode.words(name).join("")))
+  for later, key in keys {
+    if keys[..later].find(key) is some(earlier) { return (names[earlier], names[later]) }
   }
+
+  none
 }
 
 // Returns the outcome of the last round that was held. `announce_review` is given the first round's

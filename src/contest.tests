@@ -109,8 +109,8 @@ test "whatever is lost or delayed, a judge with several requests open counts onc
 }
 
 test "a panel can't have a judge twice" {
-  expect has_no_repeats(["ann", "bo", "cy"])
-  expect not has_no_repeats(["ann", "bo", "ann"])
+  expect Panel.of(["ann", "bo", "cy"]) is not none
+  expect Panel.of(["ann", "bo", each("ann", "Ann", "a nn")]) is none
 }
 
 test "a judge's bad answer costs no more than a retry" {

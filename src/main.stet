@@ -76,7 +76,12 @@ fn load_panel(min_scores: Int) -> (contest.Panel, Devices) {
   }
 
   names: List<Text> = file.judges.map(seat => Text(seat.name))
-  if not contest.has_no_repeats(names) { fail BadPanel { reason: "two judges have the same name" } }
+  if contest.find_namesakes(names) is some((earlier, later)) {
+    // A log would escape their quotes.
+    both = system.unquoted_line("\"{earlier}\" and \"{later}\"")
+    fail BadPanel { reason: "two judges have the same name: {both}" }
+  }
+
   if names.size < min_scores {
     fail BadPanel {
       reason: "a round needs {min_scores} scores, but the panel has only {names.size}",

@@ -212,10 +212,10 @@ test "a device that's listed under two names counts once" {
   with_panel(() => {
     enter_scores("first", "7 7")
     ann = peer_address("ann")
-    write_file("panel.json", panel_file([("ann", ann), ("bo", peer_address("bo")), ("Ann", ann)]))
+    write_file("panel.json", panel_file([("ann", ann), ("bo", peer_address("bo")), ("anna", ann)]))
     result = run_command(dive)
     expect result.exit_code == 1
-    expect result.stderr.contains("Ann: no score (sent a score under another name)")
+    expect result.stderr.contains("anna: no score (sent a score under another name)")
   })
 }
 
