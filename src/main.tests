@@ -90,6 +90,19 @@ test "a review gives the result, and is flagged if it's still too wide" {
   })
 }
 
+test "a flagged result's first line calls its number the average" {
+  with_panel(() => {
+    enter_scores("first", "1 3 5 7 9")
+    enter_scores("review", "5 6 7 8.5 9")
+    result = run_command(dive)
+    expect result.exit_code == 3
+    expect result.stdout.lines()[..2] == [
+      "dive-7: FLAGGED for the head judge. Average 7.167, but the review's spread is too wide.",
+      "Review: 5 of 5 judges scored. Dropped 5 and 9. Spread 2.5, limit 1.5.",
+    ]
+  })
+}
+
 test "too few scores give an explanation and no result" {
   with_panel(() => {
     enter_scores("first", "7 7 7 7")
