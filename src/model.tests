@@ -146,12 +146,13 @@ pub fn Contest.ending(self, performance: Str) -> Ending {
   review = closing
     else return Ending { exit_code: 1, stderr: notice + too_few + review_text, rounds: 2 }
 
-  (exit_code, flag): (Int, Str) = if review.spread <= @max_spread() {
-    (0, "")
+  average = written(review.average)
+  (exit_code, headline): (Int, Text) = if review.spread <= @max_spread() {
+    (0, average)
   } else {
-    (3, "FLAGGED for the head judge, as the review's spread is too wide: ")
+    (3, "FLAGGED for the head judge. Average {average}, but the review's spread is too wide.")
   }
 
-  stdout = "{performance}: {flag}{written(review.average)}\n{review_text}"
+  stdout = "{performance}: {headline}\n{review_text}"
   Ending { exit_code, stdout, stderr: notice, rounds: 2 }
 }

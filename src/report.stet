@@ -9,8 +9,8 @@ pub spec fn announces(text: [u8], performance: Str, verdict: contest.Verdict) ->
   match verdict {
     :agreed(summary) => "{performance}: {points(summary.average)}\n".bytes.is_prefix_of(text)
     :too_wide(summary) => (
-      "{performance}: FLAGGED for the head judge, ".bytes
-        + "as the review's spread is too wide: {points(summary.average)}\n".bytes
+      "{performance}: FLAGGED for the head judge. Average {points(summary.average)}, ".bytes
+        + "but the review's spread is too wide.\n".bytes
     ).is_prefix_of(text)
     :too_few => "{performance}: no result, ".bytes.is_prefix_of(text)
   }
