@@ -22,8 +22,8 @@ pub fn conclusion(performance: Str, outcome: Outcome, terms: Terms) -> Text {
 
   headline = match outcome.verdict {
     :agreed(summary) => points(summary.average)
-    :too_wide(summary) =>
-      "FLAGGED for the head judge, as the review's spread is too wide: {points(summary.average)}"
+    :too_wide(summary) => "FLAGGED for the head judge. Average {points(summary.average)}, "
+      + "but the review's spread is too wide."
     :too_few => "no result, as a round needs at least {terms.min_scores} scores"
   }
 

@@ -43,7 +43,7 @@ test "a review's notice has no average, and a flagged result has the flag before
     "First round: 4 of 4 judges scored. Dropped 1 and 9. Spread 3, limit 1.5.",
   ]
   expect conclusion("dive-7", too_wide(:review), terms).lines()[..2] == [
-    "dive-7: FLAGGED for the head judge, as the review's spread is too wide: 5.5",
+    "dive-7: FLAGGED for the head judge. Average 5.5, but the review's spread is too wide.",
     "Review: 4 of 4 judges scored. Dropped 1 and 9. Spread 3, limit 1.5.",
   ]
 }
