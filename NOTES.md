@@ -1,24 +1,14 @@
 # Notes
 
 ## Open questions
-- **Does a flagged review still have a score?** It's taken that it does. The review's average is
-  printed, marked as flagged, and the exit code differs from that of an agreed result.
-- **What is the scale?** The spec names diving only as an example, so a score has no upper limit.
-  A slip such as 85 for 8.5 counts, and is dropped as the highest or else widens the spread.
-- **May a score that's entered in time be missed?** The spec leaves the pace of retries open, and
-  today it can be, in these ways. The report lists that judge as having no score.
-  - A device that always takes over 2 s to accept a connection is never reached. A limit that grew
-    would reach it, but be slower to find a device that comes back to the network.
-  - A score has arrived when the command reads it. If the command is suspended past the deadline, as
-    by Ctrl-Z, unread scores are late. Counting them could let in some that really were.
-- **May a second Ctrl-C lose a result?** It ends the run at once, as in most commands, so a result
-  that's still waiting for a stuck reader is lost. It could be ignored for those 5 s.
+None.
 
 ## Rules that must always hold
 1. A result is the average of one round's scores, less one highest and one lowest.
-2. However many requests a judge answers, that judge counts once in a round, and only for that round.
-3. A valid answer that's read before the deadline is never lost, and nothing that's read later counts.
-   No judge can hold up the others or keep the round open.
+2. However many requests a judge answers, that judge counts once in a round, and only for that
+   round.
+3. A valid answer that's read before the deadline is never lost, and nothing that's read later
+   counts. No judge can hold up the others or keep the round open.
 4. A review's result comes from review scores alone. A first-round score never fills a gap or slips
    in late.
 5. A review is held exactly when the first round's spread exceeds the limit, and there's never a
@@ -27,15 +17,21 @@
 7. Unless the head judge asks for it, a panel of four or more never gets a result from three scores.
 
 ## Other rules
-- A judge with no score is reported with the latest problem. Going unanswered for as long as it takes
-  to bring another request is one.
+- A judge with no score is reported with the latest problem. A request that goes unanswered until
+  the next one is due counts as a problem.
+- A device that always needs over 2 s to accept a connection isn't reached.
+- Each open request has a connection, so a silent judge has four by the end of a 30 s round. A panel
+  of hundreds needs a limit on open files that allows for that.
+- Scores that are unread at the deadline are late, even if the command was suspended, as by Ctrl-Z.
 - A round ends early only when every judge has scored.
 - A review opens once standard error has taken its notice.
 - Too few scores in the first round end the run, with no review.
 - The judging ends when the command has read the last round's last score, or its deadline passes. A
   signal after that changes neither the result nor the exit code. If standard output still hasn't
   taken the result 5 s after the signal, it goes to standard error.
+- A second Ctrl-C ends the run at once, even if the result is still waiting for its reader.
 - A signal in the instant before the options have been read ends the run with no explanation.
+- A score has no upper limit.
 - An average that falls halfway between two thousandths is rounded up.
 - A reply's name has to match the panel's exactly. Nothing else shows who sent it, so the panel's
   URLs have to be trusted. They may be https.
