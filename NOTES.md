@@ -4,7 +4,8 @@
 None.
 
 ## Rules that must always hold
-1. A result is the average of one round's scores, less one highest and one lowest.
+1. A result is the average of one round's scores, less the `--drop` highest and as many of the
+   lowest. Its spread and its points come from those same remaining scores.
 2. However many requests a judge answers, that judge counts once in a round, and only for that
    round.
 3. A valid answer that's read before the deadline is never lost, and nothing that's read later
@@ -14,7 +15,15 @@ None.
 5. A review is held exactly when the first round's spread exceeds the limit, and there's never a
    second one. If the review's spread exceeds it too, the result is flagged.
 6. With too few scores, or after an interruption, there's an explanation and no result.
-7. Unless the head judge asks for it, a panel of four or more never gets a result from three scores.
+7. No result comes from under three scores, or from so few that none remains. Unless the head judge
+   asks for it, a result only comes from the fewest that will do if that's the whole panel. So a
+   panel of four or more never gets one from three scores.
+8. A score that's off the scale never counts, and never stops that judge's correction from counting.
+9. A request carries `refused` exactly when an off-scale score has been read from that judge in that
+   round, and it's the latest one.
+10. Points are rounded once, from the exact average. The difficulty never decides a review or a flag.
+11. No pause is long enough to run past the deadline, and pauses can't keep following one another
+    with no request between.
 
 ## Other rules
 - A judge with no score is reported with the latest problem. A request that goes unanswered until
@@ -31,7 +40,12 @@ None.
   taken the result 5 s after the signal, it goes to standard error.
 - A second Ctrl-C ends the run at once, even if the result is still waiting for its reader.
 - A signal in the instant before the options have been read ends the run with no explanation.
-- A score has no upper limit.
+- Without `--max-score`, a score has no upper limit.
+- Only a reply that would otherwise count is off the scale. One that's for another ballot, is under
+  another name, or has a score that's negative or has over three decimal places is reported as that,
+  and is never sent back as `refused`.
+- The latest off-scale score is the last to be read, whichever request it answers. An answer to an
+  overdue request doesn't bring the next request forward, even if it's off the scale.
 - An average that falls halfway between two thousandths is rounded up.
 - A reply's name has to match the panel's exactly. Nothing else shows who sent it, so the panel's
   URLs have to be trusted. They may be https.
