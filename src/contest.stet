@@ -2,22 +2,29 @@
 import unicode
 import ./ballots { Ballot, Reply, Round }
 import ./rounds { Entry, Judges }
-import ./scoring { Score, Summary }
+import ./scoring { Drop, Score, Summary }
 
 pub type Panel = List<Text> where find_namesakes(it) is none
-pub type Quorum = Int where it >= scoring.fewest_scores
+pub type Quorum = Int where it >= 3
 
 // What the head judge has decided. Each round gets the whole of `time_allowed`.
-pub data Terms { panel: Panel, time_allowed: Duration, max_spread: Score, min_scores: Quorum }
+pub data Terms {
+  panel: Panel,
+  time_allowed: Duration,
+  max_spread: Score,
+  drop: Drop,
+  min_scores: Quorum,
+} where min_scores > 2 * drop
 
 pub type Verdict = agreed(Summary) | too_wide(Summary) | too_few
 
 // How one round ended. A review that's `too_wide` is the result that's flagged for the head judge.
 pub data Outcome { round: Round, entries: List<Entry>, verdict: Verdict }
 
-// It takes four scores to show a spread, since three leave only one once the extremes are dropped.
-pub fn default_quorum(panel_size: Int) -> Quorum {
-  if panel_size == 3 { 3 } else { 4 }
+// The fewest scores may leave only one once the extremes are dropped, and one shows no spread.
+pub fn default_quorum(panel_size: Int, drop: Drop) -> Quorum {
+  fewest = scoring.fewest_scores(drop)
+  if panel_size == fewest { fewest } else { fewest + 1 }
 }
 
 // Returns the first two names that are the same, apart from spaces and letter case.
@@ -131,10 +138,10 @@ spec fn follows_from(verdict: Verdict, scores: [Score], terms: Terms) -> Bool {
   match verdict {
     :too_few => scores.size < terms.min_scores
     :agreed(summary) => scores.size >= terms.min_scores
-      and scoring.is_summary_of(summary, scores)
+      and scoring.is_summary_of(summary, scores, terms.drop)
       and summary.spread <= terms.max_spread
     :too_wide(summary) => scores.size >= terms.min_scores
-      and scoring.is_summary_of(summary, scores)
+      and scoring.is_summary_of(summary, scores, terms.drop)
       and summary.spread > terms.max_spread
   }
 }
@@ -144,6 +151,6 @@ fn decide(scores: [Score], terms: Terms) -> Verdict {
 
   if scores.size < terms.min_scores { return :too_few }
 
-  summary = scoring.summarize(scores)
+  summary = scoring.summarize(scores, terms.drop)
   if summary.spread > terms.max_spread { :too_wide(summary) } else { :agreed(summary) }
 }

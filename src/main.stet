@@ -19,12 +19,17 @@ import ./scoring { Score }
 
 // Gathers the judges' scores for one performance, and holds one review if they disagree too widely.
 data Options {
-  panel: cli.File,              // a JSON file with each judge's name and URL
-  performance: Name,            // what the judges are asked to score
-  deadline: TimeAllowed,        // how long each round stays open, such as 30s
-  max_spread: Score,            // the widest spread that needs no review
-  min_scores: contest.Quorum?,  // the scores a round needs: 4 by default, or 3 for a panel of three
+  panel: cli.File,         // a JSON file with each judge's name and URL
+  performance: Name,       // what the judges are asked to score
+  deadline: TimeAllowed,   // how long each round stays open, such as 30s
+  max_spread: Score,       // the widest spread that needs no review
+  drop: scoring.Drop = 1,  // how many of the lowest scores to drop, and of the highest
+  // the scores a round needs: 4 by default, or 3 for a panel of three. With a --drop N of 2 or
+  // more, it's 2N + 2, or 2N + 1 for a panel of that size, which is the fewest allowed
+  min_scores: contest.Quorum?,
 }
+  where min_scores is not some(count) or count > 2 * drop,
+    "--min-scores: must be more than twice --drop"
 
 Options is cli.Cli {
   panel as "PANEL"
@@ -151,6 +156,12 @@ fn explain_interruption(performance: Str) { io.print_error(report.interruption(p
 
 spec fn catches_signals() -> Bool { Signals.catch called and Signals.release never called }
 
+// One more than the fewest scores that will do, unless the panel has exactly the fewest.
+spec fn usual_quorum(panel_size: Int, drop: Int) -> Int {
+  fewest = if drop == 0 { 3 } else { 2 * drop + 1 }
+  fewest + if panel_size == fewest { 0 } else { 1 }
+}
+
 fn main() -> u8 {
   // The judging happens once, and a result is only written if it ran to its end with enough scores.
   claim contest.judge_performance.calls.size <= 1
@@ -164,7 +175,8 @@ fn main() -> u8 {
       performance == given.performance
         and used.time_allowed == given.deadline
         and used.max_spread == given.max_spread
-        and used.min_scores == (given.min_scores else if used.panel.size == 3 { 3 } else { 4 })
+        and used.drop == given.drop
+        and used.min_scores == (given.min_scores else usual_quorum(used.panel.size, given.drop))
     })
       and last load_panel returned loaded
       and used.panel == loaded.0
@@ -186,6 +198,18 @@ fn main() -> u8 {
       and (used.panel.size < 4
         or judged.entries.count(entry => entry.mark is :scored(_)) > 3
         or any cli.read<Options>(_, _, _, _, _) returned given { given.min_scores == 3 })
+  }
+
+  // Nor does a result rest on one remaining score while a judge is missing, unless that's asked
+  // for.
+  claim before io.write_stdout(_) {
+    last contest.judge_performance(used, _, _, _) returned judged
+      and (if judged.verdict is :agreed(summary) | :too_wide(summary) and summary.kept.size < 2 {
+        used.panel.size == 2 * used.drop + 1
+          or any cli.read<Options>(_, _, _, _, _) returned given {
+            given.min_scores == 2 * used.drop + 1
+          }
+      })
   }
 
   // Only a review is ever flagged.
@@ -233,7 +257,8 @@ fn main() -> u8 {
 
   options = cli.read<Options>("panel") catch e { return cli.report(e) }
   (_, signal) = sockets.until_signal([:int, :term, :hup], grace, () => {
-    (panel, judges) = load_panel(options.min_scores else scoring.fewest_scores) catch e {
+    fewest = options.min_scores else scoring.fewest_scores(options.drop)
+    (panel, judges) = load_panel(fewest) catch e {
       // A signal stops the reading too, and then there may be nothing wrong with the file.
       if tasks.is_canceled() { return explain_interruption(options.performance) }
       tasks.quit(io.report(Ending.bad_setup.exit_code, "panel: {e.reason}"))
@@ -243,7 +268,8 @@ fn main() -> u8 {
       panel,
       time_allowed: options.deadline,
       max_spread: options.max_spread,
-      min_scores: options.min_scores else contest.default_quorum(panel.size),
+      drop: options.drop,
+      min_scores: options.min_scores else contest.default_quorum(panel.size, options.drop),
     }
 
     outcome = consult_panel(options.performance, terms, judges) catch rounds.Interrupted(_) {

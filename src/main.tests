@@ -14,6 +14,7 @@ with scenarios
 // ## The fake devices
 
 const names = ["ann", "bo", "cy", "di", "ed"]
+const seven = ["ann", "bo", "cy", "di", "ed", "flo", "gus"]
 
 // `scores` has each judge's score by round. A judge who has none there is still deciding.
 shared type FakeDevices {
@@ -42,7 +43,7 @@ with Peers = FakeDevices {}
 
 // Gives out the scores, which have spaces between them, in the panel's order.
 fn enter_scores(round: Str, scores: Str) {
-  for seat, score in scores.words().list() { Peers.scores[(names[seat], round)] = score }
+  for seat, score in scores.words().list() { Peers.scores[(seven[seat], round)] = score }
 }
 
 fn panel_file(seats: [(Str, Text)]) -> Text {
@@ -50,8 +51,10 @@ fn panel_file(seats: [(Str, Text)]) -> Text {
   json.object().raw_list("judges", judges).finish()
 }
 
-fn with_panel(scene: fn()) {
-  panel = panel_file(names.map(name => (name, peer_address(name))))
+fn with_panel(scene: fn()) { with_judges(names, scene) }
+
+fn with_judges(judges: [Str], scene: fn()) {
+  panel = panel_file(judges.map(name => (name, peer_address(name))))
   scenarios.run(main, autostart: false, files: [("panel.json", panel)], scene)
 }
 
@@ -205,6 +208,62 @@ test "a result that can't be written goes to standard error" {
   })
 }
 
+// ## A contest's own rules
+
+test "the dropped scores are listed lowest first" {
+  (drop, average, working): (Int, Str, Str) = each(
+    (0, "7.357", "Dropped none. Spread 3"),
+    (1, "7.3", "Dropped 6 and 9. Spread 2"),
+    (2, "7.167", "Dropped 6, 6.5, 8.5 and 9. Spread 0.5"),
+    (3, "7", "Dropped 6, 6.5, 7, 7.5, 8.5 and 9. Spread 0"),
+  )
+  with_judges(seven, () => {
+    enter_scores("first", "9 7 6.5 7.5 6 8.5 7")
+    result = run_command("panel.json dive-7 --deadline 5s --max-spread 3 --drop {drop}")
+    expect result.stdout.lines()[..2]
+      == ["dive-7: {average}", "First round: 7 of 7 judges scored. {working}, limit 3."]
+  })
+}
+
+test "as many scores are dropped in a review, and when a judge is missing" {
+  with_judges(seven, () => {
+    enter_scores("first", "1 2 3 5 7 8 9")
+    enter_scores("review", "1 2 7 7.5 9 10")
+    expect run_command("{dive} --drop 2").stdout.lines()[..2] == [
+      "dive-7: 7.25",
+      "Review: 6 of 7 judges scored. Dropped 1, 2, 9 and 10. Spread 0.5, limit 1.5.",
+    ]
+  })
+}
+
+test "the scores that a round needs follow from how many are dropped" {
+  with_panel(() => {
+    expect_unreachable_panel(seven, "--drop 2", 1, "at least 6 scores")
+    expect_unreachable_panel(seven, "--drop 2 --min-scores 5", 1, "at least 5 scores")
+    expect_unreachable_panel(seven, "--drop 2 --min-scores 4", 2, "--min-scores")
+    expect_unreachable_panel(seven, "--drop 5", 2, "needs 11 scores, but the panel has only 7")
+    expect_unreachable_panel(names, "--drop 2", 1, "at least 5 scores")
+    expect_unreachable_panel(
+      names[..4],
+      "--drop 2",
+      2,
+      "a round needs 5 scores, but the panel has only 4",
+    )
+    expect_unreachable_panel(names, "--drop 0", 1, "at least 4 scores")
+    expect_unreachable_panel(names, "--drop 0 --min-scores 2", 2, "--min-scores")
+    expect_unreachable_panel(names[..3], "--drop 0", 1, "at least 3 scores")
+    expect_unreachable_panel(names[..2], "--drop 0", 2, "needs 3 scores, but the panel has only 2")
+  })
+}
+
+test "a bad value for one of the contest's rules is refused by name, before anyone is asked" {
+  (option, values): (Str, Str) = ("--drop", "-1 6 1.5 two")
+  with_panel(() => {
+    for value in values.words() { expect_refusal("{dive} {option} {value}", option) }
+    expect Peers.runs.is_empty()
+  })
+}
+
 // ## Scores that mustn't count
 
 test "a first-round score that arrives during the review doesn't slip into it" {
@@ -283,22 +342,35 @@ CardDevices is Peers {
   }
 }
 
-test "all that the command prints, and its exit code, match the model" (contest: model.Contest) {
-  set_time_limit(120s)
+fn expect_model(contest: model.Contest, rules: model.Rules) {
   sim.set_max_delay(0ms)
   with Peers = CardDevices { contest } {
     listed = List.filled_by(contest.judges().size, seat => model.name_at(seat))
     seats = List.filled_by(listed.size, seat => (listed[seat][..], "{peer_address("desk")}/{seat}"))
     scenarios.run(main, autostart: false, files: [("panel.json", panel_file(seats))], () => {
       var command = "panel.json 'vault 2' --deadline {contest.seconds}s"
-      command += " --max-spread {model.written(contest.max_spread())}"
+      command += " --max-spread {model.written(contest.max_spread(rules))}"
       if contest.min_scores is some(count) { command += " --min-scores {count}" }
+      if rules.drop is some(count) { command += " --drop {count}" }
 
-      model.Ending { exit_code, stdout, stderr, rounds } = contest.ending("vault 2")
+      model.Ending { exit_code, stdout, stderr, rounds } = contest.ending("vault 2", rules)
       expect run_command(command) == CommandResult { exit_code, stdout, stderr }
       expect Peers.opened.size == rounds
     })
   }
+}
+
+test "all that the command prints, and its exit code, match the model" (contest: model.Contest) {
+  set_time_limit(120s)
+  expect_model(contest, model.Rules {})
+}
+
+test "it matches the model under a contest's own rules too" (
+  contest: model.Contest,
+  rules: model.Rules,
+) {
+  set_time_limit(120s)
+  expect_model(contest, rules)
 }
 
 // ## Interruptions

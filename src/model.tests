@@ -37,6 +37,11 @@ pub data Contest {
   seconds: Seconds,
 }
 
+type Drop = Int where 0 <= it <= 5
+
+// The options that a contest may leave out.
+pub data Rules { drop: Drop? = none }
+
 pub data Ending { exit_code: Int, stdout: Text = "", stderr: Text = "", rounds: Int }
 
 pub fn Mark.units(self) -> Int {
@@ -75,24 +80,28 @@ pub fn written(units: Int) -> Text {
   text
 }
 
-data Tally { lowest: Int, highest: Int, average: Int, spread: Int }
+data Tally { dropped: List<Int>, average: Int, spread: Int }
 
-fn tally(cards: [Card]) -> Tally? {
+fn tally(cards: [Card], rules: Rules) -> Tally? {
   var scores = cards.filter(card => card.counts()).map(card => card.mark.units())
-  highest = scores.remove(try scores.find_max_by(score => score))
-  lowest = scores.remove(try scores.find_min_by(score => score))
+  var dropped = List<Int>()
+  for _ in 0..(rules.drop else 1) {
+    dropped.push(scores.remove(try scores.find_max_by(score => score)))
+    dropped.push(scores.remove(try scores.find_min_by(score => score)))
+  }
+
   spread = (try scores.max()) - (try scores.min())
 
   var total: i128 = 0
   for score in scores { total += score }
   count = i128(scores.size)
   average = Int(total / count) + if total % count * 2 >= count { 1 } else { 0 }
-  Tally { lowest, highest, average, spread }
+  Tally { dropped: dropped.sorted(), average, spread }
 }
 
-pub fn Contest.max_spread(self) -> Int {
-  first = tally(@judges().map(judge => judge.first))?.spread else 0
-  review = tally(@judges().map(judge => judge.review))?.spread else 0
+pub fn Contest.max_spread(self, rules: Rules) -> Int {
+  first = tally(@judges().map(judge => judge.first), rules)?.spread else 0
+  review = tally(@judges().map(judge => judge.review), rules)?.spread else 0
   match @limit {
     :fixed(mark) => mark.units()
     :at_first => first
@@ -102,18 +111,33 @@ pub fn Contest.max_spread(self) -> Int {
   }
 }
 
-fn Contest.needed(self) -> Int {
-  @min_scores else if @extra.is_empty() { 3 } else { 4 }
+fn Rules.fewest(self) -> Int { [3, 3, 5, 7, 9, 11][@drop else 1] }
+
+fn Contest.needed(self, rules: Rules) -> Int {
+  @min_scores else if @judges().size > rules.fewest() { rules.fewest() + 1 } else { rules.fewest() }
+}
+
+fn listed(scores: [Int]) -> Text {
+  var text = ""
+  for at, score in scores {
+    if at > 0 {
+      text += if at == scores.size - 1 { " and " } else { ", " }
+    }
+
+    text += written(score)
+  }
+
+  if text == "" { "none" } else { text }
 }
 
 // Returns the round's tally, or none if it has too few scores, and the lines below its headline.
-fn Contest.round(self, title: Str, cards: [Card]) -> (Tally?, Text) {
+fn Contest.round(self, title: Str, cards: [Card], rules: Rules) -> (Tally?, Text) {
   scored = cards.count(card => card.counts())
-  found = if scored < @needed() { none } else { tally(cards) }
+  found = if scored < @needed(rules) { none } else { tally(cards, rules) }
   var text = "{title}: {scored} of {cards.size} judges scored."
   if found is some(sums) {
-    text += " Dropped {written(sums.lowest)} and {written(sums.highest)}."
-    text += " Spread {written(sums.spread)}, limit {written(@max_spread())}."
+    text += " Dropped {listed(sums.dropped)}."
+    text += " Spread {written(sums.spread)}, limit {written(@max_spread(rules))}."
   }
 
   for seat, card in cards {
@@ -124,30 +148,35 @@ fn Contest.round(self, title: Str, cards: [Card]) -> (Tally?, Text) {
   (found, text + "\n")
 }
 
-pub fn Contest.ending(self, performance: Str) -> Ending {
+pub fn Contest.ending(self, performance: Str, rules: Rules) -> Ending {
   judges = @judges()
-  needed = @needed()
+  needed = @needed(rules)
+  if needed < rules.fewest() {
+    stderr = "panel: --min-scores: must be more than twice --drop (see --help)\n"
+    return Ending { exit_code: 2, stderr, rounds: 0 }
+  }
+
   if judges.size < needed {
     stderr = "panel: a round needs {needed} scores, but the panel has only {judges.size}\n"
     return Ending { exit_code: 2, stderr, rounds: 0 }
   }
 
   too_few = "{performance}: no result, as a round needs at least {needed} scores\n"
-  (opening, first_text) = @round("First round", judges.map(judge => judge.first))
+  (opening, first_text) = @round("First round", judges.map(judge => judge.first), rules)
   first = opening else return Ending { exit_code: 1, stderr: too_few + first_text, rounds: 1 }
-  if first.spread <= @max_spread() {
+  if first.spread <= @max_spread(rules) {
     stdout = "{performance}: {written(first.average)}\n{first_text}"
     return Ending { exit_code: 0, stdout, rounds: 1 }
   }
 
   notice =
     "{performance}: the spread is too wide, so a review is open for {@seconds}s\n{first_text}"
-  (closing, review_text) = @round("Review", judges.map(judge => judge.review))
+  (closing, review_text) = @round("Review", judges.map(judge => judge.review), rules)
   review = closing
     else return Ending { exit_code: 1, stderr: notice + too_few + review_text, rounds: 2 }
 
   average = written(review.average)
-  (exit_code, headline): (Int, Text) = if review.spread <= @max_spread() {
+  (exit_code, headline): (Int, Text) = if review.spread <= @max_spread(rules) {
     (0, average)
   } else {
     (3, "FLAGGED for the head judge. Average {average}, but the review's spread is too wide.")

@@ -44,13 +44,22 @@ fn details(outcome: Outcome, terms: Terms) -> Text {
   scored = contest.scores_in(outcome.entries).size
   var text = "{title(outcome.round)}: {scored} of {outcome.entries.size} judges scored."
   if outcome.verdict is :agreed(summary) | :too_wide(summary) {
-    text += " Dropped {points(summary.lowest)} and {points(summary.highest)}."
+    text += " Dropped {list_scores(summary.lowest + summary.highest)}."
     text += " Spread {points(summary.spread)}, limit {points(terms.max_spread)}."
   }
 
   for entry in outcome.entries { text += "\n  {entry.judge}: {describe(entry.mark)}" }
 
   text
+}
+
+fn list_scores(scores: [Score]) -> Text {
+  shown = scores.map(score => points(score))
+  match shown {
+    [] => "none"
+    [only] => only
+    [.., last] => "{shown[..shown.size - 1].join(", ")} and {last}"
+  }
 }
 
 table title(round: Round) -> Str {

@@ -4,6 +4,7 @@ const terms = Terms {
   panel: ["ann", "bo", "cy", "di", "ed"],
   time_allowed: 30s,
   max_spread: 1.5,
+  drop: 1,
   min_scores: 3,
 }
 
@@ -15,7 +16,7 @@ fn too_wide(round: Round) -> Outcome {
   Outcome {
     round,
     entries: entries([:scored(1), :scored(4), :scored(7), :scored(9)]),
-    verdict: :too_wide(scoring.summarize([1, 4, 7, 9])),
+    verdict: :too_wide(scoring.summarize([1, 4, 7, 9], 1)),
   }
 }
 
@@ -23,7 +24,7 @@ test "an agreed result shows its working" {
   outcome = Outcome {
     round: :first,
     entries: entries([:scored(10), :scored(7.5), :missing(:not_ready), :scored(0), :scored(8)]),
-    verdict: :agreed(scoring.summarize([10, 7.5, 0, 8])),
+    verdict: :agreed(scoring.summarize([10, 7.5, 0, 8], 1)),
   }
 
   expect conclusion("dive-7", outcome, terms) == """

@@ -3,11 +3,20 @@
 pub type Points = Decimal(3)
 pub type Score = Points where it >= 0
 
-// Dropping the two extremes has to leave something to average.
-pub const fewest_scores = 3
+// How many scores are dropped at each end.
+pub type Drop = Int where 0 <= it <= 5
 
-// `lowest` and `highest` are the two scores that were dropped.
-pub data Summary { lowest: Score, kept: List<Score>, highest: Score, average: Score, spread: Score }
+// `lowest` and `highest` are the scores that were dropped. Each list has its lowest score first.
+pub data Summary {
+  lowest: List<Score>,
+  kept: List<Score>,
+  highest: List<Score>,
+  average: Score,
+  spread: Score,
+}
+
+// Dropping the extremes has to leave something to average, and it takes three to make a panel.
+pub fn fewest_scores(drop: Drop) -> Int { max(2 * drop + 1, 3) }
 
 // Whether `average` is the mean of the scores to the nearest thousandth, with a half rounded up.
 spec fn is_rounded_mean(average: Score, scores: [Score]) -> Bool {
@@ -25,32 +34,39 @@ spec fn is_widest_gap(spread: Score, scores: [Score]) -> Bool {
     })
 }
 
-pub spec fn is_summary_of(summary: Summary, scores: [Score]) -> Bool {
-  is_permutation([summary.lowest] + summary.kept + [summary.highest], scores)
-    and (every score in scores { summary.lowest <= score <= summary.highest })
+pub spec fn is_summary_of(summary: Summary, scores: [Score], drop: Drop) -> Bool {
+  ranked = summary.lowest + summary.kept + summary.highest
+  is_permutation(ranked, scores)
+    and ranked.is_sorted()
+    and summary.lowest.size == drop
+    and summary.highest.size == drop
     and is_rounded_mean(summary.average, summary.kept)
     and is_widest_gap(summary.spread, summary.kept)
 }
 
-pub fn summarize(scores: [Score]) -> Summary {
-  require scores.size >= fewest_scores
-  claim is_summary_of(result, scores)
+pub fn summarize(scores: [Score], drop: Drop) -> Summary {
+  require scores.size > 2 * drop
+  claim is_summary_of(result, scores, drop)
 
-  // However wild one judge's score is, it can't pull the average past all of the others.
-  claim scores.count(score => score >= result.average) >= 2
-  claim scores.count(score => score <= result.average) >= 2
+  // However wild the scores of `drop` judges are, they can't pull the average past all the others.
+  claim scores.count(score => score >= result.average) > drop
+  claim scores.count(score => score <= result.average) > drop
 
   ranked = scores.sorted()
-  kept = ranked[1..ranked.size - 1]
+  end = ranked.size - drop
+  kept = ranked[drop..end]
   average = mean(kept)
 
-  // So each side of the average has a kept score, as well as a dropped one.
-  prove ranked[1] <= average <= ranked[ranked.size - 2]
+  // So each side of the average has a kept score, as well as the dropped ones.
+  prove ranked[drop] <= average <= ranked[end - 1]
+  prove ranked == ranked[..drop + 1] + ranked[drop + 1..]
+  prove ranked[..drop + 1].count(score => score <= average) == drop + 1
+  prove ranked.count(score => score <= average) > drop
 
   Summary {
-    lowest: ranked[0],
+    lowest: ranked[..drop],
     kept,
-    highest: ranked[ranked.size - 1],
+    highest: ranked[end..],
     average,
     spread: kept[kept.size - 1] - kept[0],
   }

@@ -1,25 +1,39 @@
 test "the extremes are dropped and the rest are averaged" {
-  expect summarize([7.5, 9, 6, 8, 7])
-    == Summary { lowest: 6, kept: [7, 7.5, 8], highest: 9, average: 7.5, spread: 1 }
+  expect summarize([7.5, 9, 6, 8, 7], 1)
+    == Summary { lowest: [6], kept: [7, 7.5, 8], highest: [9], average: 7.5, spread: 1 }
 }
 
 test "only one of each tied extreme is dropped" {
-  expect summarize([9, 5, 9, 5, 6])
-    == Summary { lowest: 5, kept: [5, 6, 9], highest: 9, average: 6.667, spread: 4 }
-  expect summarize([0, 0, 0]) == Summary { lowest: 0, kept: [0], highest: 0, average: 0, spread: 0 }
+  expect summarize([9, 5, 9, 5, 6], 1)
+    == Summary { lowest: [5], kept: [5, 6, 9], highest: [9], average: 6.667, spread: 4 }
+  expect summarize([0, 0, 0], 1)
+    == Summary { lowest: [0], kept: [0], highest: [0], average: 0, spread: 0 }
 }
 
 test "three scores leave the middle one, which has no spread" {
-  expect summarize([10, 0, 4])
-    == Summary { lowest: 0, kept: [4], highest: 10, average: 4, spread: 0 }
+  expect summarize([10, 0, 4], 1)
+    == Summary { lowest: [0], kept: [4], highest: [10], average: 4, spread: 0 }
+}
+
+test "as many scores are dropped at each end as the head judge asks, or none" {
+  expect summarize([9, 7, 6, 7.5, 8.5, 7, 6.5], 2) == Summary {
+    lowest: [6, 6.5],
+    kept: [7, 7, 7.5],
+    highest: [8.5, 9],
+    average: 7.167,
+    spread: 0.5,
+  }
+
+  expect summarize([10, 0, 5], 0)
+    == Summary { lowest: [], kept: [0, 5, 10], highest: [], average: 5, spread: 10 }
 }
 
 test "the average is rounded to the nearest thousandth, and a half goes up" {
-  expect summarize([0, 7, 7, 8, 10]).average == 7.333
-  expect summarize([0, 7, 7.001, 10]).average == 7.001
+  expect summarize([0, 7, 7, 8, 10], 1).average == 7.333
+  expect summarize([0, 7, 7.001, 10], 1).average == 7.001
 }
 
 test "the largest scores don't overflow" {
   top: Score = Points.units(Int.max_value())
-  expect summarize([top, top, top, top, top]).average == top
+  expect summarize([top, top, top, top, top], 1).average == top
 }
