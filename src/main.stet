@@ -15,15 +15,16 @@ import ./contest { Outcome, Terms }
 import ./devices { Devices }
 import ./report
 import ./rounds { Judges }
-import ./scoring { Score }
+import ./scoring { Difficulty, Score }
 
 // Gathers the judges' scores for one performance, and holds one review if they disagree too widely.
 data Options {
-  panel: cli.File,         // a JSON file with each judge's name and URL
-  performance: Name,       // what the judges are asked to score
-  deadline: TimeAllowed,   // how long each round stays open, such as 30s
-  max_spread: Score,       // the widest spread that needs no review
-  drop: scoring.Drop = 1,  // how many of the lowest scores to drop, and of the highest
+  panel: cli.File,          // a JSON file with each judge's name and URL
+  performance: Name,        // what the judges are asked to score
+  deadline: TimeAllowed,    // how long each round stays open, such as 30s
+  max_spread: Score,        // the widest spread that needs no review
+  drop: scoring.Drop = 1,   // how many of the lowest scores to drop, and of the highest
+  difficulty: Difficulty?,  // adds points to a result: the average times 3 times this factor
   // the scores a round needs: 4 by default, or 3 for a panel of three. With a --drop N of 2 or
   // more, it's 2N + 2, or 2N + 1 for a panel of that size, which is the fewest allowed
   min_scores: contest.Quorum?,
@@ -36,6 +37,7 @@ Options is cli.Cli {
   performance as "PERFORMANCE"
   deadline as "--deadline TIME"
   max_spread as "--max-spread POINTS"
+  difficulty as "--difficulty FACTOR"
 }
 
 type TimeAllowed = Duration where it > 0s, "must be longer than 0s"
@@ -118,7 +120,7 @@ fn consult_panel(performance: Str, terms: Terms, take judges: Devices) -> Outcom
   }
 }
 
-fn publish(performance: Str, outcome: Outcome, terms: Terms) -> Ending {
+fn publish(performance: Str, outcome: Outcome, terms: Terms, difficulty: Difficulty?) -> Ending {
   // These are the exit codes in README.md. A result is always written, unless that fails.
   claim result.exit_code == match outcome.verdict {
     :too_few => 1
@@ -130,10 +132,10 @@ fn publish(performance: Str, outcome: Outcome, terms: Terms) -> Ending {
 
   // What doesn't reach standard output goes to standard error.
   claim io.write_stdout returned _
-    or (last report.conclusion(performance, outcome, terms) returned whole
+    or (last report.conclusion(performance, outcome, terms, difficulty) returned whole
       and any io.print_error(shown) returned _ { shown.ends_with(whole) })
 
-  text = report.conclusion(performance, outcome, terms)
+  text = report.conclusion(performance, outcome, terms, difficulty)
   ending: Ending = match outcome.verdict {
     :agreed(_) => :agreed
     :too_wide(_) => :flagged
@@ -187,7 +189,9 @@ fn main() -> u8 {
   claim io.write_stdout.calls.size <= 1
   claim before io.write_stdout(text) {
     any contest.judge_performance(_, _, performance, _) returned judged {
-      report.announces(text, performance, judged.verdict)
+      any cli.read<Options>(_, _, _, _, _) returned given {
+        report.announces(text, performance, judged.verdict, given.difficulty)
+      }
     }
   }
 
@@ -219,7 +223,7 @@ fn main() -> u8 {
   }
 
   // Once the judging has ended, the run can only end by publishing that outcome, with its code.
-  claim before publish(_, published, _) {
+  claim before publish(_, published, _, _) {
     last contest.judge_performance returned judged and published == judged
   }
 
@@ -253,7 +257,7 @@ fn main() -> u8 {
   claim never uses network except [contest.judge_performance]
   claim before load_panel(_) { catches_signals() }
   claim before contest.judge_performance(_, _, _, _) { catches_signals() }
-  claim before publish(_, _, _) { catches_signals() }
+  claim before publish(_, _, _, _) { catches_signals() }
 
   options = cli.read<Options>("panel") catch e { return cli.report(e) }
   (_, signal) = sockets.until_signal([:int, :term, :hup], grace, () => {
@@ -264,6 +268,7 @@ fn main() -> u8 {
       tasks.quit(io.report(Ending.bad_setup.exit_code, "panel: {e.reason}"))
     }
 
+    // The difficulty is left out, so that it can't decide a review or a flag.
     terms = Terms {
       panel,
       time_allowed: options.deadline,
@@ -278,7 +283,7 @@ fn main() -> u8 {
 
     // The judging is over, so a signal no longer changes how the run ends. It has to end in here,
     // since a signal after `until_signal` would kill it with its result already written.
-    ending = as_cleanup(() => publish(options.performance, outcome, terms))
+    ending = as_cleanup(() => publish(options.performance, outcome, terms, options.difficulty))
     tasks.quit(ending.exit_code)
   })
 

@@ -249,15 +249,38 @@ test "the scores that a round needs follow from how many are dropped" {
       2,
       "a round needs 5 scores, but the panel has only 4",
     )
-    expect_unreachable_panel(names, "--drop 0", 1, "at least 4 scores")
+    expect_unreachable_panel(names, "--drop 0 --difficulty 10", 1, "at least 4 scores")
     expect_unreachable_panel(names, "--drop 0 --min-scores 2", 2, "--min-scores")
     expect_unreachable_panel(names[..3], "--drop 0", 1, "at least 3 scores")
     expect_unreachable_panel(names[..2], "--drop 0", 2, "needs 3 scores, but the panel has only 2")
   })
 }
 
+test "a difficulty adds the points to a result" {
+  with_judges(seven, () => {
+    enter_scores("first", "6 6.5 7 7 7.5 8.5 9")
+    expect run_command("{dive} --drop 2 --difficulty 3.4").stdout.lines()[..4] == [
+      "dive-7: 7.167",
+      "Points: 73.10 at difficulty 3.4.",
+      "First round: 7 of 7 judges scored. Dropped 6, 6.5, 8.5 and 9. Spread 0.5, limit 1.5.",
+      "  ann: 6",
+    ]
+  })
+}
+
+test "a flagged result has the review's points, and its notice has none" {
+  with_panel(() => {
+    enter_scores("first", "1 3 5 7 9")
+    enter_scores("review", "2 4 6 8 10")
+    result = run_command("{dive} --difficulty 0.1")
+    expect result.exit_code == 3 and result.stderr == notice
+    expect result.stdout.lines()[1] == "Points: 1.80 at difficulty 0.1."
+  })
+}
+
 test "a bad value for one of the contest's rules is refused by name, before anyone is asked" {
-  (option, values): (Str, Str) = ("--drop", "-1 6 1.5 two")
+  (option, values): (Str, Str) =
+    each(("--drop", "-1 6 1.5 two"), ("--difficulty", "0 -1 10.001 3.1415 hard"))
   with_panel(() => {
     for value in values.words() { expect_refusal("{dive} {option} {value}", option) }
     expect Peers.runs.is_empty()
@@ -352,6 +375,7 @@ fn expect_model(contest: model.Contest, rules: model.Rules) {
       command += " --max-spread {model.written(contest.max_spread(rules))}"
       if contest.min_scores is some(count) { command += " --min-scores {count}" }
       if rules.drop is some(count) { command += " --drop {count}" }
+      if rules.difficulty is some(factor) { command += " --difficulty {model.written(factor)}" }
 
       model.Ending { exit_code, stdout, stderr, rounds } = contest.ending("vault 2", rules)
       expect run_command(command) == CommandResult { exit_code, stdout, stderr }

@@ -38,9 +38,10 @@ pub data Contest {
 }
 
 type Drop = Int where 0 <= it <= 5
+type Factor = Int where 1 <= it <= 10_000
 
 // The options that a contest may leave out.
-pub data Rules { drop: Drop? = none }
+pub data Rules { drop: Drop? = none, difficulty: Factor? = none }
 
 pub data Ending { exit_code: Int, stdout: Text = "", stderr: Text = "", rounds: Int }
 
@@ -80,7 +81,7 @@ pub fn written(units: Int) -> Text {
   text
 }
 
-data Tally { dropped: List<Int>, average: Int, spread: Int }
+data Tally { dropped: List<Int>, average: Int, spread: Int, points_line: Text }
 
 fn tally(cards: [Card], rules: Rules) -> Tally? {
   var scores = cards.filter(card => card.counts()).map(card => card.mark.units())
@@ -96,7 +97,18 @@ fn tally(cards: [Card], rules: Rules) -> Tally? {
   for score in scores { total += score }
   count = i128(scores.size)
   average = Int(total / count) + if total % count * 2 >= count { 1 } else { 0 }
-  Tally { dropped: dropped.sorted(), average, spread }
+
+  var points_line = ""
+  if rules.difficulty is some(factor) {
+    // The exact points are cut off after the third place, which then decides the rounding.
+    thousandths = total * 3 * factor / count / 1000
+    hundredths = thousandths / 10 + if thousandths % 10 >= 5 { 1 } else { 0 }
+    digits = hundredths.text().pad_start(3, '0')
+    point = digits.size - 2
+    points_line = "Points: {digits[..point]}.{digits[point..]} at difficulty {written(factor)}.\n"
+  }
+
+  Tally { dropped: dropped.sorted(), average, spread, points_line }
 }
 
 pub fn Contest.max_spread(self, rules: Rules) -> Int {
@@ -165,7 +177,7 @@ pub fn Contest.ending(self, performance: Str, rules: Rules) -> Ending {
   (opening, first_text) = @round("First round", judges.map(judge => judge.first), rules)
   first = opening else return Ending { exit_code: 1, stderr: too_few + first_text, rounds: 1 }
   if first.spread <= @max_spread(rules) {
-    stdout = "{performance}: {written(first.average)}\n{first_text}"
+    stdout = "{performance}: {written(first.average)}\n{first.points_line}{first_text}"
     return Ending { exit_code: 0, stdout, rounds: 1 }
   }
 
@@ -182,6 +194,6 @@ pub fn Contest.ending(self, performance: Str, rules: Rules) -> Ending {
     (3, "FLAGGED for the head judge. Average {average}, but the review's spread is too wide.")
   }
 
-  stdout = "{performance}: {headline}\n{review_text}"
+  stdout = "{performance}: {headline}\n{review.points_line}{review_text}"
   Ending { exit_code, stdout, stderr: notice, rounds: 2 }
 }

@@ -2,32 +2,67 @@
 import ./ballots { Round }
 import ./contest { Outcome, Terms }
 import ./rounds { Mark, Problem }
-import ./scoring { Score }
+import ./scoring { Difficulty, Score, Summary }
 
-// Whether the text's first line gives this verdict: its average, and the flag if it's too wide.
-pub spec fn announces(text: [u8], performance: Str, verdict: contest.Verdict) -> Bool {
+// Whether the text starts with this verdict: its average, the flag if it's too wide, and its points
+// if there's a difficulty.
+pub spec fn announces(
+  text: [u8],
+  performance: Str,
+  verdict: contest.Verdict,
+  difficulty: Difficulty?,
+) -> Bool {
   match verdict {
-    :agreed(summary) => "{performance}: {points(summary.average)}\n".bytes.is_prefix_of(text)
+    :agreed(summary) => (
+      "{performance}: {points(summary.average)}\n".bytes + award_line(summary, difficulty).bytes
+    ).is_prefix_of(text)
     :too_wide(summary) => (
       "{performance}: FLAGGED for the head judge. Average {points(summary.average)}, ".bytes
         + "but the review's spread is too wide.\n".bytes
+        + award_line(summary, difficulty).bytes
     ).is_prefix_of(text)
     :too_few => "{performance}: no result, ".bytes.is_prefix_of(text)
   }
 }
 
 // The result, or why there is none, and then what each judge did in the round that decided it.
-pub fn conclusion(performance: Str, outcome: Outcome, terms: Terms) -> Text {
-  claim announces(result.bytes, performance, outcome.verdict)
+pub fn conclusion(
+  performance: Str,
+  outcome: Outcome,
+  terms: Terms,
+  difficulty: Difficulty?,
+) -> Text {
+  claim announces(result.bytes, performance, outcome.verdict, difficulty)
 
-  headline = match outcome.verdict {
-    :agreed(summary) => points(summary.average)
+  heading = match outcome.verdict {
+    :agreed(summary) => "{points(summary.average)}\n{award_line(summary, difficulty)}"
     :too_wide(summary) => "FLAGGED for the head judge. Average {points(summary.average)}, "
-      + "but the review's spread is too wide."
-    :too_few => "no result, as a round needs at least {terms.min_scores} scores"
+      + "but the review's spread is too wide.\n{award_line(summary, difficulty)}"
+    :too_few => "no result, as a round needs at least {terms.min_scores} scores\n"
   }
 
-  "{performance}: {headline}\n{details(outcome, terms)}"
+  "{performance}: {heading}{details(outcome, terms)}"
+}
+
+fn award_line(summary: Summary, difficulty: Difficulty?) -> Text {
+  claim if difficulty is some(factor) {
+    result.bytes
+      == "Points: ".bytes
+        + fixed_point_text(summary.award(factor), 2)
+        + " at difficulty {points(factor)}.\n".bytes
+  } else {
+    result == ""
+  }
+
+  factor = difficulty else return ""
+  "Points: {two_places(summary.award(factor))} at difficulty {points(factor)}.\n"
+}
+
+fn two_places(hundredths: i128) -> Text {
+  require hundredths >= 0
+  claim result.bytes == fixed_point_text(hundredths, 2)
+
+  "{(hundredths / 100).text()}.{Int(hundredths % 100).zero_pad(2)}"
 }
 
 // This leaves out the first round's average, which nobody should take for a result.

@@ -27,7 +27,7 @@ test "an agreed result shows its working" {
     verdict: :agreed(scoring.summarize([10, 7.5, 0, 8], 1)),
   }
 
-  expect conclusion("dive-7", outcome, terms) == """
+  expect conclusion("dive-7", outcome, terms, none) == """
     dive-7: 7.75
     First round: 4 of 5 judges scored. Dropped 0 and 10. Spread 0.5, limit 1.5.
       ann: 10
@@ -43,7 +43,7 @@ test "a review's notice has no average, and a flagged result has the flag before
     "dive-7: the spread is too wide, so a review is open for 30s",
     "First round: 4 of 4 judges scored. Dropped 1 and 9. Spread 3, limit 1.5.",
   ]
-  expect conclusion("dive-7", too_wide(:review), terms).lines()[..2] == [
+  expect conclusion("dive-7", too_wide(:review), terms, none).lines()[..2] == [
     "dive-7: FLAGGED for the head judge. Average 5.5, but the review's spread is too wide.",
     "Review: 4 of 4 judges scored. Dropped 1 and 9. Spread 3, limit 1.5.",
   ]
@@ -58,7 +58,7 @@ test "with too few scores, it says why each one is missing" {
     :missing(:rejected(:other_judge)),
   ]
   outcome = Outcome { round: :review, entries: entries(marks), verdict: :too_few }
-  expect conclusion("dive-7", outcome, terms) == """
+  expect conclusion("dive-7", outcome, terms, none) == """
     dive-7: no result, as a round needs at least 3 scores
     Review: 0 of 5 judges scored.
       ann: no score (didn't answer in time)
@@ -67,4 +67,11 @@ test "with too few scores, it says why each one is missing" {
       di: no score (sent a score for another round, run or performance)
       ed: no score (sent a score under another name)
     """
+}
+
+test "points always have two places, and the difficulty is shown as scores are" {
+  summary = scoring.summarize([7, 7, 7], 1)
+  expect award_line(summary, 10) == "Points: 210.00 at difficulty 10.\n"
+  expect award_line(summary, 3.1) == "Points: 65.10 at difficulty 3.1.\n"
+  expect award_line(summary, 0.001) == "Points: 0.02 at difficulty 0.001.\n"
 }

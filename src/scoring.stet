@@ -6,6 +6,8 @@ pub type Score = Points where it >= 0
 // How many scores are dropped at each end.
 pub type Drop = Int where 0 <= it <= 5
 
+pub type Difficulty = Points where 0 < it <= 10
+
 // `lowest` and `highest` are the scores that were dropped. Each list has its lowest score first.
 pub data Summary {
   lowest: List<Score>,
@@ -13,7 +15,7 @@ pub data Summary {
   highest: List<Score>,
   average: Score,
   spread: Score,
-}
+} where not kept.is_empty()
 
 // Dropping the extremes has to leave something to average, and it takes three to make a panel.
 pub fn fewest_scores(drop: Drop) -> Int { max(2 * drop + 1, 3) }
@@ -22,6 +24,14 @@ pub fn fewest_scores(drop: Drop) -> Int { max(2 * drop + 1, 3) }
 spec fn is_rounded_mean(average: Score, scores: [Score]) -> Bool {
   excess = average.units * scores.size - scores.sum(score => score.units)
   -scores.size < 2 * excess <= scores.size
+}
+
+// Whether `hundredths` is the scores' exact mean times 3 times the difficulty, to the nearest
+// hundredth, with a half rounded up. Both sides are in millionths, times the number of scores.
+spec fn is_rounded_award(hundredths: Int, scores: [Score], difficulty: Difficulty) -> Bool {
+  exact = scores.sum(score => score.units) * 3 * difficulty.units
+  excess = hundredths * 10_000 * scores.size - exact
+  -5000 * scores.size < excess <= 5000 * scores.size
 }
 
 // Whether `spread` is the largest gap between any two of the scores.
@@ -77,10 +87,24 @@ fn mean(scores: [Score]) -> Score {
   claim is_rounded_mean(result, scores)
   claim scores.any(score => score <= result) and scores.any(score => score >= result)
 
-  // A judge may send any score that fits an Int, so their total needs more room.
-  var total: i128 = 0
-  for score in scores { total += score.units }
-
   count = i128(scores.size)
-  Points.units(Int((2 * total + count) / (2 * count)))
+  Points.units(Int((2 * total(scores) + count) / (2 * count)))
+}
+
+// The points for a performance, in hundredths. The largest scores earn more than an Int can hold.
+pub fn Summary.award(self, difficulty: Difficulty) -> i128 {
+  claim is_rounded_award(result, @kept, difficulty)
+  claim result >= 0
+
+  // This starts from the total, since the average has already been rounded.
+  millionths = 3 * total(@kept) * difficulty.units
+  divisor = i128(@kept.size) * 10_000
+  (millionths + divisor / 2) / divisor
+}
+
+// In thousandths. A judge may send any score that fits an Int, so their total needs more room.
+fn total(scores: [Score]) -> i128 {
+  var sum: i128 = 0
+  for score in scores { sum += score.units }
+  sum
 }
