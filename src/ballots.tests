@@ -3,14 +3,24 @@ const review = Ballot { run: "r1", performance: "dive-7", round: :review }
 fn from_ann(ballot: Ballot) -> Reply { Reply { ballot, judge: "ann", score: 7.5 } }
 
 test "a reply counts for the judge who signed it, and for no other" {
-  expect from_ann(review).rejection("ann", review) is none
-  expect from_ann(review).rejection(each("bo", "Ann", "ann "), review) == :other_judge
+  expect from_ann(review).rejection("ann", review, Scale {}) is none
+  expect from_ann(review).rejection(each("bo", "Ann", "ann "), review, Scale {}) == :other_judge
 }
 
 test "a reply for another round, run or performance doesn't count" {
-  expect from_ann(Ballot { ..review, round: :first }).rejection("ann", review) == :other_ballot
-  expect from_ann(Ballot { ..review, run: "r0" }).rejection("ann", review) == :other_ballot
-  expect from_ann(Ballot { ..review, performance: "dive-6" }).rejection("ann", review)
+  expect from_ann(Ballot { ..review, round: :first }).rejection("ann", review, Scale {})
+    == :other_ballot
+  expect from_ann(Ballot { ..review, run: "r0" }).rejection("ann", review, Scale {})
+    == :other_ballot
+  expect from_ann(Ballot { ..review, performance: "dive-6" }).rejection("ann", review, Scale {})
+    == :other_ballot
+}
+
+test "only a reply that would otherwise count is off the scale" {
+  scale = Scale { max_score: 7 }
+  expect from_ann(review).rejection("ann", review, scale) == :off_scale(7.5)
+  expect from_ann(review).rejection("bo", review, scale) == :other_judge
+  expect from_ann(Ballot { ..review, round: :first }).rejection("ann", review, scale)
     == :other_ballot
 }
 

@@ -2,7 +2,7 @@
 import unicode
 import ./ballots { Ballot, Reply, Round }
 import ./rounds { Entry, Judges }
-import ./scoring { Drop, Score, Summary }
+import ./scoring { Drop, Scale, Score, Summary }
 
 pub type Panel = List<Text> where find_namesakes(it) is none
 pub type Quorum = Int where it >= 3
@@ -12,6 +12,7 @@ pub data Terms {
   panel: Panel,
   time_allowed: Duration,
   max_spread: Score,
+  scale: Scale,
   drop: Drop,
   min_scores: Quorum,
 } where min_scores > 2 * drop
@@ -70,7 +71,7 @@ pub fn judge_performance(
   claim if succeeds {
     every entry in result.entries {
       if entry.mark is :scored(score) {
-        any Judges.ask(_, _) returned answer {
+        any Judges.ask(_, _, _) returned answer {
           answer is :replied(reply)
             and reply.judge == entry.judge
             and reply.score == score
@@ -82,9 +83,18 @@ pub fn judge_performance(
     }
   }
 
-  // Each round asks the whole panel, and has all of the time allowed from when it opens.
-  claim before rounds.gather(judges, _, deadline) {
+  // No score in a result is off the scale.
+  claim if succeeds {
+    every entry in result.entries {
+      if entry.mark is :scored(score) { scoring.is_on_scale(score, terms.scale) }
+    }
+  }
+
+  // Each round asks the whole panel, on the same scale, and has all of the time allowed from when
+  // it opens.
+  claim before rounds.gather(judges, _, scale, deadline) {
     judges == terms.panel
+      and scale == terms.scale
       and rounds.deadline_after.calls.size == rounds.gather.calls.size + 1
       and last rounds.deadline_after(terms.time_allowed) returned fresh
       and deadline == fresh
@@ -93,13 +103,13 @@ pub fn judge_performance(
   // The result has the last round's entries just as they were gathered, so no score is lost.
   claim rounds.gather.calls.size <= 2
   claim if succeeds {
-    last rounds.gather(_, ballot, _) returned entries
+    last rounds.gather(_, ballot, _, _) returned entries
       and result.entries == entries
       and ballot == Ballot { run, performance, round: result.round }
   }
 
   // The scores that bring a review really are too wide, by the head judge's own limit.
-  claim before rounds.gather(_, ballot, _) {
+  claim before rounds.gather(_, ballot, _, _) {
     if ballot.round is :review {
       last hold_round returned first
         and last rounds.gather returned entries
@@ -118,7 +128,8 @@ pub fn judge_performance(
 }
 
 fn hold_round(terms: Terms, ballot: Ballot) -> Outcome {
-  entries = rounds.gather(terms.panel, ballot, rounds.deadline_after(terms.time_allowed))
+  entries =
+    rounds.gather(terms.panel, ballot, terms.scale, rounds.deadline_after(terms.time_allowed))
   verdict = decide(scores_in(entries), terms)
   Outcome { round: ballot.round, entries, verdict }
 }

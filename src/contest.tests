@@ -8,6 +8,7 @@ const five = Terms {
   panel: ["ann", "bo", "cy", "di", "ed"],
   time_allowed: 10s,
   max_spread: 1.5,
+  scale: scoring.Scale {},
   drop: 1,
   min_scores: 3,
 }

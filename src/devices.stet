@@ -3,6 +3,7 @@ import json
 import web
 import ./ballots { Ballot, Reply }
 import ./rounds { Judges }
+import ./scoring { Scale, Score }
 
 // A device that has left the network refuses nothing, and the system tries it less and less often.
 // Starting afresh finds it sooner when it comes back.
@@ -12,7 +13,7 @@ const connect_timeout = 2s
 pub data Devices { sites: Map<Text, web.Site> }
 
 pub Devices is Judges {
-  fn ask(self, judge: Str, ballot: Ballot) -> Judges.ask {
+  fn ask(self, judge: Str, ballot: Ballot, scale: Scale) -> Judges.ask {
     // A reply is passed on just as it was decoded, so its ballot and its name are the device's own.
     claim match result {
       :replied(reply) => last json.decode<Reply> returned decoded and decoded == reply
@@ -24,7 +25,7 @@ pub Devices is Judges {
     // The round limits the wait for an answer, and does the retrying.
     request = web.Request {
       method: "POST",
-      body: :json(json.encode(ballot)),
+      body: :json(request_body(ballot, scale)),
       effect: :repeatable,
       timeout: forever,
     }
@@ -39,6 +40,20 @@ pub Devices is Judges {
       :not_sent(_) | :lost(_) | :invalid(_) => :no_score(:unreachable(sent.describe()))
     }
   }
+}
+
+fn request_body(ballot: Ballot, scale: Scale) -> Text {
+  var body = json.object()
+    .put("run", ballot.run)
+    .put("performance", ballot.performance)
+    .put("round", ballot.round.name)
+  numbers: [(Str, Score?)] = [("max_score", scale.max_score), ("step", scale.step)]
+  for (name, number) in numbers {
+    // Left to itself, the encoder would write 10 as 10.000.
+    if number is some(given) { body = body.raw(name, given.text().without_trailing_zeros()) }
+  }
+
+  body.finish()
 }
 
 fn read_response(response: web.Response) -> Judges.ask {

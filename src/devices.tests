@@ -1,10 +1,10 @@
 const ballot = Ballot { run: "r1", performance: "dive-7", round: :first }
 const ballot_json = `{"run":"r1","performance":"dive-7","round":"first"}`
 
-fn ask_ann(edit http: web.FakeHttp) -> Judges.ask {
+fn ask_ann(edit http: web.FakeHttp, scale: Scale = Scale {}) -> Judges.ask {
   sites = Map<Text, web.Site>.of_pairs([("ann", web.site("http://desk.example/ann"))])
   with Http = edit http {
-    with Judges = Devices { sites } { Judges.ask("ann", ballot) }
+    with Judges = Devices { sites } { Judges.ask("ann", ballot, scale) }
   }
 }
 
@@ -21,6 +21,23 @@ test "the ballot is posted to the judge's address, and a 200 holds the reply" {
   [request] = http.sent else panic("there's one request")
   expect request.method == "POST" and request.url == "http://desk.example/ann"
   expect request.body == ballot_json.bytes
+}
+
+test "a request has each part of the scale that was given" {
+  (scale, fields): (Scale, Str) = each(
+    (Scale { max_score: 10, step: 0.5 }, `,"max_score":10,"step":0.5}`),
+    (Scale { max_score: 100 }, `,"max_score":100}`),
+    (Scale { step: 0.001 }, `,"step":0.001}`),
+  )
+  var http = web.FakeHttp { replies: [web.reply(202)] }
+  _ = ask_ann(edit http, scale)
+  expect http.sent[0].body == ballot_json.replace("}", fields).bytes
+}
+
+test "a reply's ballot is the same whatever it says of the scale" {
+  echoed = ballot_json.replace("}", each(`,"max_score":10,"step":0.5}`, `,"step":"any"}`))
+  expect answer_to(web.reply(200, `{"ballot":` + echoed + `,"judge":"ann","score":7.5}`))
+    == :replied(Reply { ballot, judge: "ann", score: 7.5 })
 }
 
 test "any other answer is a reason for having no score" {

@@ -2,7 +2,7 @@
 import sim
 import ./ballots { Ballot, Reply, Round }
 import ./rounds { Judges }
-import ./scoring { Score }
+import ./scoring { Scale, Score }
 
 // What a judge does with one request.
 pub type Move =
@@ -27,7 +27,7 @@ fn FakeJudges.next_move(edit self, judge: Str, round: Round) -> Move {
 }
 
 pub FakeJudges is Judges {
-  fn ask(edit self, judge: Str, ballot: Ballot) -> Judges.ask {
+  fn ask(edit self, judge: Str, ballot: Ballot, _scale: Scale) -> Judges.ask {
     match @next_move(judge, ballot.round) {
       :score(score) => :replied(Reply { ballot, judge, score })
       :slow(ms, score) => {

@@ -15,7 +15,7 @@ import ./contest { Outcome, Terms }
 import ./devices { Devices }
 import ./report
 import ./rounds { Judges }
-import ./scoring { Difficulty, Score }
+import ./scoring { AboveZero, Difficulty, Scale, Score }
 
 // Gathers the judges' scores for one performance, and holds one review if they disagree too widely.
 data Options {
@@ -23,6 +23,8 @@ data Options {
   performance: Name,        // what the judges are asked to score
   deadline: TimeAllowed,    // how long each round stays open, such as 30s
   max_spread: Score,        // the widest spread that needs no review
+  max_score: AboveZero?,    // a judge whose score is above this is asked again
+  step: AboveZero?,         // a judge whose score isn't a multiple of this is asked again
   drop: scoring.Drop = 1,   // how many of the lowest scores to drop, and of the highest
   difficulty: Difficulty?,  // adds points to a result: the average times 3 times this factor
   // the scores a round needs: 4 by default, or 3 for a panel of three. With a --drop N of 2 or
@@ -30,13 +32,17 @@ data Options {
   min_scores: contest.Quorum?,
 }
   where min_scores is not some(count) or count > 2 * drop,
-    "--min-scores: must be more than twice --drop"
+    "--min-scores: must be more than twice --drop",
+    max_score is not some(top) or Scale { step }.allows(top),
+    "--step: the maximum score must be a multiple of it"
 
 Options is cli.Cli {
   panel as "PANEL"
   performance as "PERFORMANCE"
   deadline as "--deadline TIME"
   max_spread as "--max-spread POINTS"
+  max_score as "--max-score POINTS"
+  step as "--step POINTS"
   difficulty as "--difficulty FACTOR"
 }
 
@@ -177,6 +183,8 @@ fn main() -> u8 {
       performance == given.performance
         and used.time_allowed == given.deadline
         and used.max_spread == given.max_spread
+        and used.scale.max_score == given.max_score
+        and used.scale.step == given.step
         and used.drop == given.drop
         and used.min_scores == (given.min_scores else usual_quorum(used.panel.size, given.drop))
     })
@@ -273,6 +281,7 @@ fn main() -> u8 {
       panel,
       time_allowed: options.deadline,
       max_spread: options.max_spread,
+      scale: Scale { max_score: options.max_score, step: options.step },
       drop: options.drop,
       min_scores: options.min_scores else contest.default_quorum(panel.size, options.drop),
     }

@@ -239,7 +239,7 @@ test "as many scores are dropped in a review, and when a judge is missing" {
 test "the scores that a round needs follow from how many are dropped" {
   with_panel(() => {
     expect_unreachable_panel(seven, "--drop 2", 1, "at least 6 scores")
-    expect_unreachable_panel(seven, "--drop 2 --min-scores 5", 1, "at least 5 scores")
+    expect_unreachable_panel(seven, "--drop 2 --min-scores 5 --step 0.3", 1, "at least 5 scores")
     expect_unreachable_panel(seven, "--drop 2 --min-scores 4", 2, "--min-scores")
     expect_unreachable_panel(seven, "--drop 5", 2, "needs 11 scores, but the panel has only 7")
     expect_unreachable_panel(names, "--drop 2", 1, "at least 5 scores")
@@ -278,9 +278,37 @@ test "a flagged result has the review's points, and its notice has none" {
   })
 }
 
+const diving = "--max-score 10 --step 0.5"
+
+test "a slip of 65 for 6.5 is reported, or else its correction counts" {
+  with_panel(() => {
+    enter_scores("first", "7.5 8 7 8 65")
+    expect run_command(dive).stdout.starts_with("dive-7: 7.833\n")
+    expect run_command("{dive} {diving}").stdout
+      .ends_with("  ed: no score (sent 65, which is off the scale)\n")
+
+    process = start_command("{dive} {diving}")
+    wait(2s)
+    enter_scores("first", "7.5 8 7 8 6.5")
+    expect process.wait_for_exit(1s) == 0 and process.stdout().starts_with("dive-7: 7.5\n")
+  })
+}
+
+test "the maximum has to be a multiple of the step" {
+  with_panel(() => {
+    expect_unreachable_panel(names, "--max-score 10 --step {each("0.3", "20")}", 2, "--step")
+    expect_unreachable_panel(names, "--max-score 0.9 --step 0.3", 1, "at least 4 scores")
+    expect_unreachable_panel(seven, "{diving} --drop 2 --difficulty 3.4", 1, "at least 6 scores")
+  })
+}
+
 test "a bad value for one of the contest's rules is refused by name, before anyone is asked" {
-  (option, values): (Str, Str) =
-    each(("--drop", "-1 6 1.5 two"), ("--difficulty", "0 -1 10.001 3.1415 hard"))
+  (option, values): (Str, Str) = each(
+    ("--max-score", "0 -1 9.9999 ten"),
+    ("--step", "0 -0.5 0.0005 half"),
+    ("--drop", "-1 6 1.5 two"),
+    ("--difficulty", "0 -1 10.001 3.1415 hard"),
+  )
   with_panel(() => {
     for value in values.words() { expect_refusal("{dive} {option} {value}", option) }
     expect Peers.runs.is_empty()
@@ -337,7 +365,11 @@ test "whatever fails, a result after a disagreement comes from the review alone"
 // ## A model of the spec
 
 // Devices that follow the model's cards. `opened` has when each round's first request came.
-shared type CardDevices { contest: model.Contest, opened: Map<Text, Moment> = Map() }
+shared type CardDevices {
+  contest: model.Contest,
+  rules: model.Rules,
+  opened: Map<Text, Moment> = Map(),
+}
 
 CardDevices is Peers {
   fn respond(edit self, request: PeerRequest) -> FakeResponse {
@@ -356,7 +388,8 @@ CardDevices is Peers {
     other_round = request.body.replace(round, if round == "first" { "review" } else { "first" })
     match card.habit {
       :holds => FakeResponse { ..reply(request.body, name, score), delay_ms: left_ms }
-      :defers => FakeResponse { status: 202 }
+      :slips if @rules.has_scale() => reply(request.body, name, model.written(model.slip))
+      :defers | :slips => FakeResponse { status: 202 }
       :errs => FakeResponse { ..reply(request.body, name, "99"), status: 503 }
       :garbles => reply(request.body, name, "-1")
       :mixes_rounds => reply(other_round, name, "99")
@@ -367,13 +400,15 @@ CardDevices is Peers {
 
 fn expect_model(contest: model.Contest, rules: model.Rules) {
   sim.set_max_delay(0ms)
-  with Peers = CardDevices { contest } {
+  with Peers = CardDevices { contest, rules } {
     listed = List.filled_by(contest.judges().size, seat => model.name_at(seat))
     seats = List.filled_by(listed.size, seat => (listed[seat][..], "{peer_address("desk")}/{seat}"))
     scenarios.run(main, autostart: false, files: [("panel.json", panel_file(seats))], () => {
       var command = "panel.json 'vault 2' --deadline {contest.seconds}s"
       command += " --max-spread {model.written(contest.max_spread(rules))}"
       if contest.min_scores is some(count) { command += " --min-scores {count}" }
+      if rules.max_score is some(top) { command += " --max-score {model.written(top.units)}" }
+      if rules.step is some(step) { command += " --step {model.written(step.units)}" }
       if rules.drop is some(count) { command += " --drop {count}" }
       if rules.difficulty is some(factor) { command += " --difficulty {model.written(factor)}" }
 

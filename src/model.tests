@@ -9,7 +9,11 @@ pub table Habit | reason: Str {
   garbles       | "sent a reply that isn't a valid score"
   mixes_rounds  | "sent a score for another round, run or performance"
   impersonates  | "sent a score under another name"
+  slips         | "still deciding"  // but where there's a scale, it sends `slip`
 }
+
+// This is off every scale below.
+pub const slip = 65_001
 
 // When a judge enters their score. Most are in time, so that most rounds have a result.
 pub type Timing = at_once | soon | halfway | just_in_time | just_late | not_at_all
@@ -40,8 +44,25 @@ pub data Contest {
 type Drop = Int where 0 <= it <= 5
 type Factor = Int where 1 <= it <= 10_000
 
+pub table Maximum | units: Int {
+  six             | 6000
+  nine            | 9000
+  ten             | 10_000
+}
+
+pub table Step | units: Int {
+  fine         | 2
+  uneven       | 300
+  half         | 500
+}
+
 // The options that a contest may leave out.
-pub data Rules { drop: Drop? = none, difficulty: Factor? = none }
+pub data Rules {
+  max_score: Maximum? = none,
+  step: Step? = none,
+  drop: Drop? = none,
+  difficulty: Factor? = none,
+}
 
 pub data Ending { exit_code: Int, stdout: Text = "", stderr: Text = "", rounds: Int }
 
@@ -67,7 +88,23 @@ pub fn Card.entered_ms(self, seconds: Int) -> Int {
   }
 }
 
-fn Card.counts(self) -> Bool { @timing is not :just_late | :not_at_all }
+pub fn Rules.has_scale(self) -> Bool { @max_score is not none or @step is not none }
+
+// Returns why the card has no score in its round, or none if it counts.
+fn Card.problem(self, rules: Rules) -> Text? {
+  if @timing is :just_late | :not_at_all {
+    return if @habit is :slips and rules.has_scale() { off_scale(slip) } else { @habit.reason }
+  }
+
+  score = @mark.units()
+  if rules.max_score is some(top) and score > top.units { return off_scale(score) }
+  if rules.step is some(step) and score % step.units != 0 { return off_scale(score) }
+  none
+}
+
+fn off_scale(score: Int) -> Text { "sent {written(score)}, which is off the scale" }
+
+fn Card.counts(self, rules: Rules) -> Bool { @problem(rules) is none }
 
 pub fn Contest.judges(self) -> List<Judge> { (copy @core[..]) + @extra }
 
@@ -84,7 +121,7 @@ pub fn written(units: Int) -> Text {
 data Tally { dropped: List<Int>, average: Int, spread: Int, points_line: Text }
 
 fn tally(cards: [Card], rules: Rules) -> Tally? {
-  var scores = cards.filter(card => card.counts()).map(card => card.mark.units())
+  var scores = cards.filter(card => card.counts(rules)).map(card => card.mark.units())
   var dropped = List<Int>()
   for _ in 0..(rules.drop else 1) {
     dropped.push(scores.remove(try scores.find_max_by(score => score)))
@@ -144,7 +181,7 @@ fn listed(scores: [Int]) -> Text {
 
 // Returns the round's tally, or none if it has too few scores, and the lines below its headline.
 fn Contest.round(self, title: Str, cards: [Card], rules: Rules) -> (Tally?, Text) {
-  scored = cards.count(card => card.counts())
+  scored = cards.count(card => card.counts(rules))
   found = if scored < @needed(rules) { none } else { tally(cards, rules) }
   var text = "{title}: {scored} of {cards.size} judges scored."
   if found is some(sums) {
@@ -153,7 +190,12 @@ fn Contest.round(self, title: Str, cards: [Card], rules: Rules) -> (Tally?, Text
   }
 
   for seat, card in cards {
-    said = if card.counts() { written(card.mark.units()) } else { "no score ({card.habit.reason})" }
+    said = if card.problem(rules) is some(why) {
+      "no score ({why})"
+    } else {
+      written(card.mark.units())
+    }
+
     text += "\n  {name_at(seat)}: {said}"
   }
 
@@ -165,6 +207,11 @@ pub fn Contest.ending(self, performance: Str, rules: Rules) -> Ending {
   needed = @needed(rules)
   if needed < rules.fewest() {
     stderr = "panel: --min-scores: must be more than twice --drop (see --help)\n"
+    return Ending { exit_code: 2, stderr, rounds: 0 }
+  }
+
+  if rules.max_score is some(top) and rules.step is some(step) and top.units % step.units != 0 {
+    stderr = "panel: --step: the maximum score must be a multiple of it (see --help)\n"
     return Ending { exit_code: 2, stderr, rounds: 0 }
   }
 

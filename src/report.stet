@@ -118,6 +118,7 @@ fn explain(problem: Problem) -> Text {
     :unreadable => "sent a reply that isn't a valid score"
     :rejected(:other_ballot) => "sent a score for another round, run or performance"
     :rejected(:other_judge) => "sent a score under another name"
+    :rejected(:off_scale(score)) => "sent {points(score)}, which is off the scale"
   }
 }
 

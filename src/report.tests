@@ -4,6 +4,7 @@ const terms = Terms {
   panel: ["ann", "bo", "cy", "di", "ed"],
   time_allowed: 30s,
   max_spread: 1.5,
+  scale: scoring.Scale {},
   drop: 1,
   min_scores: 3,
 }

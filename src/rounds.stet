@@ -2,7 +2,7 @@
 import backoff
 import tasks
 import ./ballots { Ballot, Rejection, Reply }
-import ./scoring { Score }
+import ./scoring { Scale, Score }
 
 const first_pause = 100ms
 const longest_pause = 500ms
@@ -17,7 +17,7 @@ const brief_pause = 20ms
 const first_patience = 3s
 
 pub port Judges {
-  ask(judge: Str, ballot: Ballot) within forever -> replied(Reply) | no_score(Problem)
+  ask(judge: Str, ballot: Ballot, scale: Scale) within forever -> replied(Reply) | no_score(Problem)
 }
 
 // Why asking a judge brought no score.
@@ -46,11 +46,17 @@ data Finding { mark: Mark, at: MonotonicTime }
 type Pace { pauses: backoff.Backoff, patience: Duration = first_patience }
 
 // The score in what was heard, if that's a reply which was read before the deadline, is signed by
-// this judge and is on this ballot.
-spec fn good_score(heard: Heard, judge: Str, ballot: Ballot, deadline: MonotonicTime) -> Score? {
+// this judge, and is on this ballot and the scale.
+spec fn good_score(
+  heard: Heard,
+  judge: Str,
+  ballot: Ballot,
+  scale: Scale,
+  deadline: MonotonicTime,
+) -> Score? {
   :replied(reply) = heard.answer else return none
   is_good = heard.read_at < deadline and reply.judge == judge and reply.ballot == ballot
-  if is_good { reply.score } else { none }
+  if is_good and scoring.is_on_scale(reply.score, scale) { reply.score } else { none }
 }
 
 // Whether the finding has the first good score that this judge's requests brought. If they brought
@@ -59,18 +65,19 @@ spec fn has_first_score(
   found: Finding?,
   judge: Str,
   ballot: Ballot,
+  scale: Scale,
   deadline: MonotonicTime,
 ) -> Bool {
-  (every listen(asked, _, _) returned heard {
+  (every listen(asked, _, _, _) returned heard {
     asked == judge
-      and (if good_score(heard, judge, ballot, deadline) is not none {
+      and (if good_score(heard, judge, ballot, scale, deadline) is not none {
         found is some(first) and first.mark is :scored(_) and first.at <= heard.read_at
       })
   })
     and (if found is some(first) and first.mark is :scored(score) {
-      any listen(asked, _, _) returned heard {
+      any listen(asked, _, _, _) returned heard {
         asked == judge
-          and good_score(heard, judge, ballot, deadline) == score
+          and good_score(heard, judge, ballot, scale, deadline) == score
           and heard.read_at == first.at
       }
     })
@@ -83,7 +90,12 @@ pub fn deadline_after(time: Duration) -> MonotonicTime {
 }
 
 // Returns an entry for each judge, as soon as all of them have scored or the time is up.
-pub fn gather(judges: [Text], ballot: Ballot, deadline: MonotonicTime) -> List<Entry> {
+pub fn gather(
+  judges: [Text],
+  ballot: Ballot,
+  scale: Scale,
+  deadline: MonotonicTime,
+) -> List<Entry> {
   claim if succeeds { result.size == judges.size }
   claim if succeeds {
     every seat, entry in result { entry.judge == judges[seat] }
@@ -93,18 +105,25 @@ pub fn gather(judges: [Text], ballot: Ballot, deadline: MonotonicTime) -> List<E
   claim if succeeds {
     every entry in result {
       if entry.mark is :scored(score) {
-        any Judges.ask(_, _) returned answer {
+        any Judges.ask(_, _, _) returned answer {
           answer == :replied(Reply { ballot, judge: entry.judge, score })
         }
       }
     }
   }
 
-  // A judge has a score if any good one was read before the deadline.
+  // A score that's off the scale never counts.
+  claim if succeeds {
+    every entry in result {
+      if entry.mark is :scored(score) { scoring.is_on_scale(score, scale) }
+    }
+  }
+
+  // A judge has a score if any good one was read before the deadline, whatever else they sent.
   claim never uses Judges.ask except [listen]
   claim if succeeds {
-    every listen(judge, _, _) returned heard {
-      if good_score(heard, judge, ballot, deadline) is not none {
+    every listen(judge, _, _, _) returned heard {
+      if good_score(heard, judge, ballot, scale, deadline) is not none {
         any entry in result { entry.judge == judge and entry.mark is :scored(_) }
       }
     }
@@ -114,8 +133,8 @@ pub fn gather(judges: [Text], ballot: Ballot, deadline: MonotonicTime) -> List<E
   claim if succeeds {
     every entry in result {
       match entry.mark {
-        :scored(score) => any listen(judge, _, _) returned heard {
-          judge == entry.judge and good_score(heard, judge, ballot, deadline) == score
+        :scored(score) => any listen(judge, _, _, _) returned heard {
+          judge == entry.judge and good_score(heard, judge, ballot, scale, deadline) == score
         }
         :missing(_) => any read_clock() returned now { now >= deadline }
       }
@@ -123,10 +142,10 @@ pub fn gather(judges: [Text], ballot: Ballot, deadline: MonotonicTime) -> List<E
   }
 
   // Every judge has the chance to score, and only an interruption stops the round from ending.
-  claim before Judges.ask(_, sent) { sent == ballot }
+  claim before Judges.ask(_, sent, shown) { sent == ballot and shown == scale }
   claim if succeeds {
     every entry in result {
-      any ask_until_scored(judge, _, until, _) returned found {
+      any ask_until_scored(judge, _, _, until, _) returned found {
         judge == entry.judge and until == deadline and found.mark == entry.mark
       }
     }
@@ -139,7 +158,7 @@ pub fn gather(judges: [Text], ballot: Ballot, deadline: MonotonicTime) -> List<E
       pauses: backoff.Backoff.new(first_delay: first_pause, max_delay: longest_pause),
     }
 
-    Entry { judge, mark: ask_until_scored(judge, ballot, deadline, edit pace).mark }
+    Entry { judge, mark: ask_until_scored(judge, ballot, scale, deadline, edit pace).mark }
   })
 
   stop_if_interrupted()
@@ -150,15 +169,18 @@ pub fn gather(judges: [Text], ballot: Ballot, deadline: MonotonicTime) -> List<E
 fn ask_until_scored(
   judge: Str,
   ballot: Ballot,
+  scale: Scale,
   deadline: MonotonicTime,
   edit pace: Pace,
 ) -> Finding {
   claim if succeeds and result.mark is :scored(score) {
-    any Judges.ask(_, _) returned answer { answer == :replied(Reply { ballot, judge, score }) }
+    any Judges.ask(_, _, _) returned answer { answer == :replied(Reply { ballot, judge, score }) }
   }
 
+  claim if succeeds and result.mark is :scored(score) { scoring.is_on_scale(score, scale) }
+
   // The first good score is the mark, and without one the asking lasts until the deadline.
-  claim has_first_score(if succeeds { result } else { none }, judge, ballot, deadline)
+  claim has_first_score(if succeeds { result } else { none }, judge, ballot, scale, deadline)
   claim if succeeds and result.mark is :missing(_) {
     any read_clock() returned now { now >= deadline }
   }
@@ -166,10 +188,10 @@ fn ask_until_scored(
   // A judge is asked if there's any time to do so.
   claim listen called
     or (read_clock.calls.size == 1 and any read_clock() returned now { now >= deadline })
-  claim before Judges.ask(_, sent) { sent == ballot }
+  claim before Judges.ask(_, sent, shown) { sent == ballot and shown == scale }
 
   // Each request may take until the deadline, and no wait is set to end after it.
-  claim before request(_, _, _, until) { until == deadline }
+  claim before request(_, _, _, _, until) { until == deadline }
   claim before pause_until(end) { end <= deadline }
   claim if fails { tasks.Tasks.canceled returned true }
 
@@ -182,15 +204,16 @@ fn ask_until_scored(
 
     overdue = now + pace.patience
     (later, heard) = tasks.all(
-      () => follow_up(judge, ballot, overdue, deadline, edit pace),
-      () => request(judge, ballot, overdue, deadline),
+      () => follow_up(judge, ballot, scale, overdue, deadline, edit pace),
+      () => request(judge, ballot, scale, overdue, deadline),
     )
 
     if later is some(finding) { found = prevailing(found, finding) }
 
     // Even a good reply is too late once the deadline has passed.
     if heard.read_at < deadline {
-      found = prevailing(found, Finding { mark: heard.mark(judge, ballot), at: heard.read_at })
+      found =
+        prevailing(found, Finding { mark: heard.mark(judge, ballot, scale), at: heard.read_at })
     }
 
     if found.mark is :scored(_) { return found }
@@ -200,11 +223,20 @@ fn ask_until_scored(
 }
 
 // Runs beside `follow_up`, and cancels it unless the request ends overdue and with no score.
-fn request(judge: Str, ballot: Ballot, overdue: MonotonicTime, deadline: MonotonicTime) -> Heard {
-  claim before listen(_, _, time) { last read_clock returned now and time == deadline - now }
+fn request(
+  judge: Str,
+  ballot: Ballot,
+  scale: Scale,
+  overdue: MonotonicTime,
+  deadline: MonotonicTime,
+) -> Heard {
+  claim before listen(_, _, _, time) { last read_clock returned now and time == deadline - now }
 
-  heard = listen(judge, ballot, deadline - read_clock())
-  if heard.read_at < overdue or heard.mark(judge, ballot) is :scored(_) { tasks.cancel_siblings() }
+  heard = listen(judge, ballot, scale, deadline - read_clock())
+  if heard.read_at < overdue or heard.mark(judge, ballot, scale) is :scored(_) {
+    tasks.cancel_siblings()
+  }
+
   heard
 }
 
@@ -213,17 +245,22 @@ fn request(judge: Str, ballot: Ballot, overdue: MonotonicTime, deadline: Monoton
 fn follow_up(
   judge: Str,
   ballot: Ballot,
+  scale: Scale,
   overdue: MonotonicTime,
   deadline: MonotonicTime,
   edit pace: Pace,
 ) -> Finding? {
-  claim has_first_score(result, judge, ballot, deadline)
+  claim has_first_score(result, judge, ballot, scale, deadline)
   claim if result is some(found) and found.mark is :scored(score) {
-    any Judges.ask(_, _) returned answer { answer == :replied(Reply { ballot, judge, score }) }
+    scoring.is_on_scale(score, scale)
   }
 
-  claim before Judges.ask(_, sent) { sent == ballot }
-  claim before request(_, _, _, until) { until == deadline }
+  claim if result is some(found) and found.mark is :scored(score) {
+    any Judges.ask(_, _, _) returned answer { answer == :replied(Reply { ballot, judge, score }) }
+  }
+
+  claim before Judges.ask(_, sent, shown) { sent == ballot and shown == scale }
+  claim before request(_, _, _, _, until) { until == deadline }
   claim before pause_until(end) { end <= deadline }
 
   if overdue >= deadline { return none }
@@ -232,7 +269,7 @@ fn follow_up(
     pause_until(overdue)
     pace.patience = pace.patience * 2
     pause_until(pace.next_request(read_clock(), deadline))
-    ask_until_scored(judge, ballot, deadline, edit pace)
+    ask_until_scored(judge, ballot, scale, deadline, edit pace)
   } catch Interrupted(_) {
     return none  // An earlier request canceled this, or else the caller is interrupted too.
   }
@@ -257,9 +294,10 @@ fn prevailing(a: Finding, b: Finding) -> Finding {
   }
 }
 
-fn Heard.mark(self, judge: Str, ballot: Ballot) -> Mark {
+fn Heard.mark(self, judge: Str, ballot: Ballot, scale: Scale) -> Mark {
   :missing(match @answer {
-    :replied(reply) => :rejected(reply.rejection(judge, ballot) else return :scored(reply.score))
+    :replied(reply) =>
+      :rejected(reply.rejection(judge, ballot, scale) else return :scored(reply.score))
     :no_score(reason) => reason
     :malformed => :unreadable
     :timed_out | :canceled => :no_answer
@@ -267,13 +305,13 @@ fn Heard.mark(self, judge: Str, ballot: Ballot) -> Mark {
 }
 
 // Sends one request, and waits at most `time` for the answer.
-fn listen(judge: Str, ballot: Ballot, time: Duration) -> Heard {
+fn listen(judge: Str, ballot: Ballot, scale: Scale, time: Duration) -> Heard {
   claim Judges.ask.calls.size == 1
-  claim last Judges.ask(judge, ballot) returned answer and result.answer == answer
+  claim last Judges.ask(judge, ballot, scale) returned answer and result.answer == answer
   claim before read_clock { Judges.ask returned _ }
   claim last read_clock returned now and result.read_at == now
 
-  answer = tasks.limit_waits(time, () => Judges.ask(judge, ballot))
+  answer = tasks.limit_waits(time, () => Judges.ask(judge, ballot, scale))
   Heard { answer, read_at: read_clock() }
 }
 

@@ -7,13 +7,17 @@ with Judges = FakeJudges {}
 const review = Ballot { run: "r1", performance: "dive-7", round: :review }
 
 // Runs a round with a judge for each script, and returns their marks and how long it took.
-fn play(scripts: [List<Move>], time_allowed: Duration) -> (List<Mark>, Duration) {
+fn play(
+  scripts: [List<Move>],
+  time_allowed: Duration,
+  scale: Scale = Scale {},
+) -> (List<Mark>, Duration) {
   sim.set_max_delay(0ms)
   judges = List.filled_by(scripts.size, seat => "judge {seat}")
   for seat, moves in scripts { Judges.script(judges[seat], :review, moves) }
 
   start = Clock.monotonic()
-  entries = gather(judges, review, start + time_allowed)
+  entries = gather(judges, review, scale, start + time_allowed)
   (entries.map(entry => entry.mark), Clock.monotonic() - start)
 }
 
@@ -48,7 +52,7 @@ test "a request that's never answered is followed by another" {
 test "a request that's overdue is reported as unanswered, until it brings a problem of its own" {
   expect play([[:down, :silent]], 5s).0 == [:missing(:no_answer)]
   with Judges = ErraticJudge { turns: List.filled(2, Turn { steps: 64, says: :not_ready }) } {
-    expect gather(["ann"], review, Clock.monotonic() + 6s)[0].mark == :missing(:not_ready)
+    expect gather(["ann"], review, Scale {}, Clock.monotonic() + 6s)[0].mark == :missing(:not_ready)
   }
 }
 
@@ -67,7 +71,7 @@ test "a judge who is slow to answer every request still gets through" {
 data SlowJudge { needed: Duration, excuse: Problem }
 
 SlowJudge is Judges {
-  fn ask(self, judge: Str, ballot: Ballot) -> Judges.ask {
+  fn ask(self, judge: Str, ballot: Ballot, _scale: Scale) -> Judges.ask {
     if tasks.sleep(@needed) is not :woke { return :no_score(@excuse) }
     :replied(Reply { ballot, judge, score: 7 })
   }
@@ -83,7 +87,7 @@ test "a slow judge gets through, whatever a request that's cut off looks like" (
   needed = ms * 1ms
 
   with Judges = SlowJudge { needed, excuse } {
-    expect gather(["ann"], review, Clock.monotonic() + needed + 1ms)[0].mark == :scored(7)
+    expect gather(["ann"], review, Scale {}, Clock.monotonic() + needed + 1ms)[0].mark == :scored(7)
   }
 }
 
@@ -92,7 +96,7 @@ test "a slow judge gets through, whatever a request that's cut off looks like" (
 data TimedJudge { entered: MonotonicTime, holds: Bool, lag: Duration }
 
 TimedJudge is Judges {
-  fn ask(self, judge: Str, ballot: Ballot) -> Judges.ask {
+  fn ask(self, judge: Str, ballot: Ballot, _scale: Scale) -> Judges.ask {
     early_by = max(@entered - Clock.monotonic(), 0s)
     if tasks.sleep(@lag + if @holds { early_by } else { 0s }) is not :woke {
       return :no_score(:no_answer)
@@ -117,7 +121,7 @@ test "a score that's entered at least 0.1 s before the deadline counts" (
   for lead in [100ms, lead_ms * 1ms] {
     entered = Clock.monotonic() + entered_ms * 1ms
     with Judges = TimedJudge { entered, holds, lag: lag_ms * 1ms } {
-      expect gather(["ann"], review, entered + lead)[0].mark == :scored(7)
+      expect gather(["ann"], review, Scale {}, entered + lead)[0].mark == :scored(7)
     }
   }
 }
@@ -125,7 +129,9 @@ test "a score that's entered at least 0.1 s before the deadline counts" (
 // What a device does with one request. Steps of 50 ms bring ties, with each other and the deadline.
 data Turn { steps: Steps, says: Says }
 type Steps = Int where 0 <= it <= 300
-type Says = score | not_ready | not_ready_at_once | first_round_score
+type Says = score | not_ready | not_ready_at_once | first_round_score | off_scale
+
+const out_of_ten = Scale { max_score: 10 }
 
 // A request, and when its answer is due, whether or not anyone is still listening by then.
 data Request { sent: MonotonicTime, due: MonotonicTime, score: Score? }
@@ -134,7 +140,7 @@ data Request { sent: MonotonicTime, due: MonotonicTime, score: Score? }
 shared type ErraticJudge { turns: List<Turn>, requests: List<Request> = [] }
 
 ErraticJudge is Judges {
-  fn ask(edit self, judge: Str, ballot: Ballot) -> Judges.ask {
+  fn ask(edit self, judge: Str, ballot: Ballot, _scale: Scale) -> Judges.ask {
     turn = @turns.get(@requests.size) else Turn { steps: 0, says: :not_ready }
     ms = if turn.says is :not_ready_at_once { 0 } else { turn.steps * 50 }
     score: Score = scoring.Points.units(@requests.size)
@@ -150,6 +156,7 @@ ErraticJudge is Judges {
       :score => :replied(Reply { ballot, judge, score })
       :first_round_score =>
         :replied(Reply { ballot: Ballot { ..ballot, round: :first }, judge, score })
+      :off_scale => :replied(Reply { ballot, judge, score: score + 65 })
       :not_ready | :not_ready_at_once => :no_score(:not_ready)
     }
   }
@@ -162,7 +169,7 @@ test "the first valid answer to any request is the score, and ends the round" (
   sim.set_max_delay(0ms)
   deadline = Clock.monotonic() + allowed * 100ms
   with Judges = ErraticJudge { turns } {
-    [entry] = gather(["ann"], review, deadline) else panic("each judge has one entry")
+    [entry] = gather(["ann"], review, out_of_ten, deadline) else panic("each judge has one entry")
     in_time =
       Judges.requests.filter(request => request.score is not none and request.due < deadline)
     end = in_time.map(request => request.due).min() else deadline
@@ -181,7 +188,7 @@ test "until the last half second, a request follows an answer or a doubling wait
   sim.set_max_delay(0ms)
   deadline = Clock.monotonic() + allowed * 100ms
   with Judges = ErraticJudge { turns } {
-    _ = gather(["ann"], review, deadline)
+    _ = gather(["ann"], review, out_of_ten, deadline)
     var wait = 3s, longest = 100ms
     for at, request in Judges.requests {
       pause_start = min(request.due, request.sent + wait)
@@ -204,7 +211,7 @@ test "a score that comes in time is late if the program is too busy to read it" 
   sim.set_max_delay(0ms)
   Judges.script("ann", :review, [:slow(1000, 7)])
   (entries, _) = tasks.all(
-    () => gather(["ann"], review, Clock.monotonic() + 2s),
+    () => gather(["ann"], review, Scale {}, Clock.monotonic() + 2s),
     () => {
       _ = tasks.sleep(500ms)
       Sim.block_core(2000)
@@ -235,6 +242,28 @@ test "a first-round score is turned away from a review, and its judge can still 
 test "a judge can't score again from another seat" {
   expect play([[:score(7)], [:signed_by("judge 0", 7)]], 5s).0
     == [:scored(7), :missing(:rejected(:other_judge))]
+}
+
+const diving = Scale { max_score: 10, step: 0.5 }
+
+test "a score that's off the scale isn't final, and its correction has the same deadline" {
+  scripts: [List<Move>] = [
+    [:score(65), :score(6.5)],
+    [:score(6.4), :score(65)],
+    [:score(65), :not_ready],
+    [:score(65), :slow(2000, 6.5)],
+  ]
+  off_scale = Mark.missing(:rejected(:off_scale(65)))
+  expect play(scripts, 2s, diving)
+    == ([:scored(6.5), off_scale, :missing(:not_ready), off_scale], 2s)
+}
+
+test "a score that's off the scale doesn't close the judge's other requests" {
+  expect play(
+    [[:slow(4000, 65), :slow(2000, 6.5), :silent], [:slow(6000, 7), :score(65)]],
+    30s,
+    diving,
+  ) == ([:scored(6.5), :scored(7)], 6s)
 }
 
 test "an interrupted round ends at once, and gives no entries" {

@@ -3,6 +3,11 @@
 pub type Points = Decimal(3)
 pub type Score = Points where it >= 0
 
+pub type AboveZero = Points where it > 0
+
+// The scores that a judge may give.
+pub data Scale { max_score: AboveZero? = none, step: AboveZero? = none }
+
 // How many scores are dropped at each end.
 pub type Drop = Int where 0 <= it <= 5
 
@@ -19,6 +24,18 @@ pub data Summary {
 
 // Dropping the extremes has to leave something to average, and it takes three to make a panel.
 pub fn fewest_scores(drop: Drop) -> Int { max(2 * drop + 1, 3) }
+
+pub spec fn is_on_scale(score: Score, scale: Scale) -> Bool {
+  (if scale.max_score is some(top) { score.units <= top.units })
+    and (if scale.step is some(step) { score.units / step.units * step.units == score.units })
+}
+
+pub fn Scale.allows(self, score: Score) -> Bool {
+  claim result == is_on_scale(score, self)
+
+  if @max_score is some(top) and score > top { return false }
+  @step is not some(step) or score.units % step.units == 0
+}
 
 // Whether `average` is the mean of the scores to the nearest thousandth, with a half rounded up.
 spec fn is_rounded_mean(average: Score, scores: [Score]) -> Bool {

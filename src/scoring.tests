@@ -48,3 +48,10 @@ test "the largest scores earn their points in full" {
   top: Score = Points.units(Int.max_value())
   expect summarize([top, top, top, top], 0).award(10) == 3 * i128(Int.max_value())
 }
+
+test "a score is on the scale up to its maximum, in whole steps" {
+  diving = Scale { max_score: 10, step: 0.5 }
+  expect diving.allows(each(0, 0.5, 6.5, 10))
+  expect not diving.allows(each(0.001, 6.25, 10.001, 10.5, 65))
+  expect Scale { max_score: 10 }.allows(6.251) and Scale { step: 0.1 }.allows(65.3)
+}
