@@ -71,7 +71,7 @@ pub fn judge_performance(
   claim if succeeds {
     every entry in result.entries {
       if entry.mark is :scored(score) {
-        any Judges.ask(_, _, _) returned answer {
+        any Judges.ask(_, _, _, _) returned answer {
           answer is :replied(reply)
             and reply.judge == entry.judge
             and reply.score == score

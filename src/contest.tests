@@ -121,3 +121,24 @@ test "a judge's bad answer costs no more than a retry" {
   Judges.ask.answer_next(:no_score(problem))
   expect play(Terms { ..five, min_scores: 5 }).verdict is :agreed(_)
 }
+
+test "whatever is lost or delayed, a slip never counts, and only goes back to its judge and round" {
+  for seat, judge in five.panel {
+    slip = scoring.Points.units(65_000 + seat)
+    Judges.script(judge, :first, [
+      :slow(4000, slip),
+      :score(slip),
+      :slow(2000, scoring.Points.units(seat * 2000)),
+    ])
+    Judges.script(judge, :review, [:not_ready, :score(5)])
+  }
+
+  outcome = simulate(() => play(Terms { ..five, scale: Scale { max_score: 10 } }))
+  expect scores_in(outcome.entries).all(score => score <= 10)
+  for call in Judges.ask.calls {
+    if call.args.refused is some(score) {
+      expect call.args.ballot.round is :first
+        and call.args.judge == five.panel[score.units - 65_000]
+    }
+  }
+}

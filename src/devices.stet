@@ -13,7 +13,7 @@ const connect_timeout = 2s
 pub data Devices { sites: Map<Text, web.Site> }
 
 pub Devices is Judges {
-  fn ask(self, judge: Str, ballot: Ballot, scale: Scale) -> Judges.ask {
+  fn ask(self, judge: Str, ballot: Ballot, scale: Scale, refused: Score?) -> Judges.ask {
     // A reply is passed on just as it was decoded, so its ballot and its name are the device's own.
     claim match result {
       :replied(reply) => last json.decode<Reply> returned decoded and decoded == reply
@@ -25,7 +25,7 @@ pub Devices is Judges {
     // The round limits the wait for an answer, and does the retrying.
     request = web.Request {
       method: "POST",
-      body: :json(request_body(ballot, scale)),
+      body: :json(request_body(ballot, scale, refused)),
       effect: :repeatable,
       timeout: forever,
     }
@@ -42,12 +42,16 @@ pub Devices is Judges {
   }
 }
 
-fn request_body(ballot: Ballot, scale: Scale) -> Text {
+fn request_body(ballot: Ballot, scale: Scale, refused: Score?) -> Text {
   var body = json.object()
     .put("run", ballot.run)
     .put("performance", ballot.performance)
     .put("round", ballot.round.name)
-  numbers: [(Str, Score?)] = [("max_score", scale.max_score), ("step", scale.step)]
+  numbers: [(Str, Score?)] = [
+    ("max_score", scale.max_score),
+    ("step", scale.step),
+    ("refused", refused),
+  ]
   for (name, number) in numbers {
     // Left to itself, the encoder would write 10 as 10.000.
     if number is some(given) { body = body.raw(name, given.text().without_trailing_zeros()) }

@@ -1,10 +1,10 @@
 const ballot = Ballot { run: "r1", performance: "dive-7", round: :first }
 const ballot_json = `{"run":"r1","performance":"dive-7","round":"first"}`
 
-fn ask_ann(edit http: web.FakeHttp, scale: Scale = Scale {}) -> Judges.ask {
+fn ask_ann(edit http: web.FakeHttp, scale: Scale = Scale {}, refused: Score? = none) -> Judges.ask {
   sites = Map<Text, web.Site>.of_pairs([("ann", web.site("http://desk.example/ann"))])
   with Http = edit http {
-    with Judges = Devices { sites } { Judges.ask("ann", ballot, scale) }
+    with Judges = Devices { sites } { Judges.ask("ann", ballot, scale, refused) }
   }
 }
 
@@ -34,8 +34,15 @@ test "a request has each part of the scale that was given" {
   expect http.sent[0].body == ballot_json.replace("}", fields).bytes
 }
 
+test "a request has the score that was refused" {
+  var http = web.FakeHttp { replies: [web.reply(202)] }
+  _ = ask_ann(edit http, Scale { step: 2 }, refused: 65)
+  expect http.sent[0].body == ballot_json.replace("}", `,"step":2,"refused":65}`).bytes
+}
+
 test "a reply's ballot is the same whatever it says of the scale" {
-  echoed = ballot_json.replace("}", each(`,"max_score":10,"step":0.5}`, `,"step":"any"}`))
+  echoed =
+    ballot_json.replace("}", each(`,"max_score":10,"step":0.5,"refused":65}`, `,"step":"any"}`))
   expect answer_to(web.reply(200, `{"ballot":` + echoed + `,"judge":"ann","score":7.5}`))
     == :replied(Reply { ballot, judge: "ann", score: 7.5 })
 }

@@ -21,12 +21,14 @@ shared type FakeDevices {
   scores: Map<(Text, Text), Text> = Map(),
   delays_ms: Map<Text, Int> = Map(),
   runs: Set<Text> = Set(),
+  bodies: List<(Text, Text)> = [],              // each request, after its judge's name
   asked_at: Map<(Text, Text), Moment> = Map(),  // each judge's latest request, by round
 }
 
 FakeDevices is Peers {
   fn respond(edit self, request: PeerRequest) -> FakeResponse {
     @runs.add(request.text_at("run"))
+    @bodies.push((request.peer, request.body))
     @asked_at[(request.peer, request.text_at("round"))] = request.at
     score = @scores.get((request.peer, request.text_at("round")))
       else return FakeResponse { status: 202 }
@@ -291,6 +293,33 @@ test "a slip of 65 for 6.5 is reported, or else its correction counts" {
     wait(2s)
     enter_scores("first", "7.5 8 7 8 6.5")
     expect process.wait_for_exit(1s) == 0 and process.stdout().starts_with("dive-7: 7.5\n")
+  })
+}
+
+// The judge's requests from their `round` on, with repeats left out.
+fn endings_sent_to(judge: Str) -> List<Text> {
+  var endings = List<Text>()
+  for (peer, body) in Peers.bodies {
+    if peer == judge and body.cut_text(`"round":`).1 is some(rest) { endings.push(rest) }
+  }
+
+  endings.dedup()
+  endings
+}
+
+test "a refusal goes to its own judge, and isn't carried into the review" {
+  with_panel(() => {
+    enter_scores("first", "1 3 7 9 65")
+    enter_scores("review", "7 7 7 7 7.25")
+    expect run_command("{dive} {diving}").exit_code == 0
+    expect endings_sent_to("ed") == [
+      `"first","max_score":10,"step":0.5}`,
+      `"first","max_score":10,"step":0.5,"refused":65}`,
+      `"review","max_score":10,"step":0.5}`,
+      `"review","max_score":10,"step":0.5,"refused":7.25}`,
+    ]
+    expect endings_sent_to("ann")
+      == [`"first","max_score":10,"step":0.5}`, `"review","max_score":10,"step":0.5}`]
   })
 }
 

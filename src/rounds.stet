@@ -17,7 +17,9 @@ const brief_pause = 20ms
 const first_patience = 3s
 
 pub port Judges {
-  ask(judge: Str, ballot: Ballot, scale: Scale) within forever -> replied(Reply) | no_score(Problem)
+  // `refused` is the judge's latest score in this round that was off the scale.
+  ask(judge: Str, ballot: Ballot, scale: Scale, refused: Score?) within forever
+    -> replied(Reply) | no_score(Problem)
 }
 
 // Why asking a judge brought no score.
@@ -44,6 +46,16 @@ data Finding { mark: Mark, at: MonotonicTime }
 
 // The waits between one judge's requests in one round.
 type Pace { pauses: backoff.Backoff, patience: Duration = first_patience }
+
+// One judge's requests in one round share this, since an overdue one may bring a score that's off
+// the scale while another task is doing the asking.
+shared port Refusals = Refused { note, latest }
+
+type Refused { score: Score? = none }
+
+fn Refused.note(edit self, score: Score) { @score = score }
+
+fn Refused.latest(self) -> Score? { @score }
 
 // The score in what was heard, if that's a reply which was read before the deadline, is signed by
 // this judge, and is on this ballot and the scale.
@@ -105,7 +117,7 @@ pub fn gather(
   claim if succeeds {
     every entry in result {
       if entry.mark is :scored(score) {
-        any Judges.ask(_, _, _) returned answer {
+        any Judges.ask(_, _, _, _) returned answer {
           answer == :replied(Reply { ballot, judge: entry.judge, score })
         }
       }
@@ -142,7 +154,7 @@ pub fn gather(
   }
 
   // Every judge has the chance to score, and only an interruption stops the round from ending.
-  claim before Judges.ask(_, sent, shown) { sent == ballot and shown == scale }
+  claim before Judges.ask(_, sent, shown, _) { sent == ballot and shown == scale }
   claim if succeeds {
     every entry in result {
       any ask_until_scored(judge, _, _, until, _) returned found {
@@ -158,7 +170,9 @@ pub fn gather(
       pauses: backoff.Backoff.new(first_delay: first_pause, max_delay: longest_pause),
     }
 
-    Entry { judge, mark: ask_until_scored(judge, ballot, scale, deadline, edit pace).mark }
+    with Refusals = Refused {} {
+      Entry { judge, mark: ask_until_scored(judge, ballot, scale, deadline, edit pace).mark }
+    }
   })
 
   stop_if_interrupted()
@@ -174,7 +188,9 @@ fn ask_until_scored(
   edit pace: Pace,
 ) -> Finding {
   claim if succeeds and result.mark is :scored(score) {
-    any Judges.ask(_, _, _) returned answer { answer == :replied(Reply { ballot, judge, score }) }
+    any Judges.ask(_, _, _, _) returned answer {
+      answer == :replied(Reply { ballot, judge, score })
+    }
   }
 
   claim if succeeds and result.mark is :scored(score) { scoring.is_on_scale(score, scale) }
@@ -188,7 +204,7 @@ fn ask_until_scored(
   // A judge is asked if there's any time to do so.
   claim listen called
     or (read_clock.calls.size == 1 and any read_clock() returned now { now >= deadline })
-  claim before Judges.ask(_, sent, shown) { sent == ballot and shown == scale }
+  claim before Judges.ask(_, sent, shown, _) { sent == ballot and shown == scale }
 
   // Each request may take until the deadline, and no wait is set to end after it.
   claim before request(_, _, _, _, until) { until == deadline }
@@ -233,10 +249,9 @@ fn request(
   claim before listen(_, _, _, time) { last read_clock returned now and time == deadline - now }
 
   heard = listen(judge, ballot, scale, deadline - read_clock())
-  if heard.read_at < overdue or heard.mark(judge, ballot, scale) is :scored(_) {
-    tasks.cancel_siblings()
-  }
-
+  mark = heard.mark(judge, ballot, scale)
+  if mark is :missing(:rejected(:off_scale(score))) { Refusals.note(score) }
+  if heard.read_at < overdue or mark is :scored(_) { tasks.cancel_siblings() }
   heard
 }
 
@@ -256,10 +271,12 @@ fn follow_up(
   }
 
   claim if result is some(found) and found.mark is :scored(score) {
-    any Judges.ask(_, _, _) returned answer { answer == :replied(Reply { ballot, judge, score }) }
+    any Judges.ask(_, _, _, _) returned answer {
+      answer == :replied(Reply { ballot, judge, score })
+    }
   }
 
-  claim before Judges.ask(_, sent, shown) { sent == ballot and shown == scale }
+  claim before Judges.ask(_, sent, shown, _) { sent == ballot and shown == scale }
   claim before request(_, _, _, _, until) { until == deadline }
   claim before pause_until(end) { end <= deadline }
 
@@ -307,11 +324,11 @@ fn Heard.mark(self, judge: Str, ballot: Ballot, scale: Scale) -> Mark {
 // Sends one request, and waits at most `time` for the answer.
 fn listen(judge: Str, ballot: Ballot, scale: Scale, time: Duration) -> Heard {
   claim Judges.ask.calls.size == 1
-  claim last Judges.ask(judge, ballot, scale) returned answer and result.answer == answer
+  claim last Judges.ask(judge, ballot, scale, _) returned answer and result.answer == answer
   claim before read_clock { Judges.ask returned _ }
   claim last read_clock returned now and result.read_at == now
 
-  answer = tasks.limit_waits(time, () => Judges.ask(judge, ballot, scale))
+  answer = tasks.limit_waits(time, () => Judges.ask(judge, ballot, scale, Refusals.latest()))
   Heard { answer, read_at: read_clock() }
 }
 

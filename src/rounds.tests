@@ -71,7 +71,7 @@ test "a judge who is slow to answer every request still gets through" {
 data SlowJudge { needed: Duration, excuse: Problem }
 
 SlowJudge is Judges {
-  fn ask(self, judge: Str, ballot: Ballot, _scale: Scale) -> Judges.ask {
+  fn ask(self, judge: Str, ballot: Ballot, _scale: Scale, _refused: Score?) -> Judges.ask {
     if tasks.sleep(@needed) is not :woke { return :no_score(@excuse) }
     :replied(Reply { ballot, judge, score: 7 })
   }
@@ -96,7 +96,7 @@ test "a slow judge gets through, whatever a request that's cut off looks like" (
 data TimedJudge { entered: MonotonicTime, holds: Bool, lag: Duration }
 
 TimedJudge is Judges {
-  fn ask(self, judge: Str, ballot: Ballot, _scale: Scale) -> Judges.ask {
+  fn ask(self, judge: Str, ballot: Ballot, _scale: Scale, _refused: Score?) -> Judges.ask {
     early_by = max(@entered - Clock.monotonic(), 0s)
     if tasks.sleep(@lag + if @holds { early_by } else { 0s }) is not :woke {
       return :no_score(:no_answer)
@@ -134,21 +134,29 @@ type Says = score | not_ready | not_ready_at_once | first_round_score | off_scal
 const out_of_ten = Scale { max_score: 10 }
 
 // A request, and when its answer is due, whether or not anyone is still listening by then.
-data Request { sent: MonotonicTime, due: MonotonicTime, score: Score? }
+data Request {
+  sent: MonotonicTime,
+  refused: Score?,
+  due: MonotonicTime,
+  score: Score?,
+  slip: Score?,  // the score in its answer, if that's off the scale
+}
 
 // Takes the turns in order, and after them is never ready. Each request gets a different score.
 shared type ErraticJudge { turns: List<Turn>, requests: List<Request> = [] }
 
 ErraticJudge is Judges {
-  fn ask(edit self, judge: Str, ballot: Ballot, _scale: Scale) -> Judges.ask {
+  fn ask(edit self, judge: Str, ballot: Ballot, _scale: Scale, refused: Score?) -> Judges.ask {
     turn = @turns.get(@requests.size) else Turn { steps: 0, says: :not_ready }
     ms = if turn.says is :not_ready_at_once { 0 } else { turn.steps * 50 }
     score: Score = scoring.Points.units(@requests.size)
     sent = Clock.monotonic()
     @requests.push(Request {
       sent,
+      refused,
       due: sent + ms * 1ms,
       score: if turn.says is :score { score } else { none },
+      slip: if turn.says is :off_scale { score + 65 } else { none },
     })
 
     Sim.delay(ms)
@@ -177,6 +185,26 @@ test "the first valid answer to any request is the score, and ends the round" (
     match entry.mark {
       :scored(score) => expect in_time.any(request => request.due == end and request.score == score)
       :missing(_) => expect in_time.is_empty()
+    }
+  }
+}
+
+test "a request has the latest off-scale score that was read, whichever request that answered" (
+  turns: List<Turn>,
+) {
+  sim.set_max_delay(0ms)
+  with Judges = ErraticJudge { turns } {
+    _ = gather(["ann"], review, out_of_ten, Clock.monotonic() + 30s)
+    for at, request in Judges.requests {
+      slips = Judges.requests[..at].filter(earlier => earlier.slip is not none)
+
+      // What's due at the same instant may be read in either order.
+      last_read = slips.map(slip => slip.due).filter(due => due < request.sent).max()
+      latest = slips.filter(slip => slip.due == last_read or slip.due == request.sent)
+      match request.refused {
+        some(score) => expect latest.any(slip => slip.slip == score)
+        none => expect last_read is none
+      }
     }
   }
 }
@@ -264,6 +292,27 @@ test "a score that's off the scale doesn't close the judge's other requests" {
     30s,
     diving,
   ) == ([:scored(6.5), :scored(7)], 6s)
+}
+
+fn refusals_sent_to(judge: Str) -> List<Score?> {
+  Judges.ask.calls.filter(call => call.args.judge == judge).map(call => call.args.refused)
+}
+
+test "a judge is told of their own latest off-scale score, for the rest of the round" {
+  scripts: [List<Move>] = [
+    [:not_ready, :score(65), :down, :score(6.4), :score(6.5)],
+    [:first_round_score(65), :signed_by("judge 0", 65), :not_ready, :score(7)],
+  ]
+  expect play(scripts, 5s, diving).0 == [:scored(6.5), :scored(7)]
+  expect refusals_sent_to("judge 0") == [none, none, 65, 65, 6.4]
+  expect refusals_sent_to("judge 1") == [none, none, none, none]
+}
+
+test "a judge is told of an off-scale score that answers an overdue request" {
+  expect play([[:slow(4000, 65), :slow(2000, 6.4), :slow(1000, 6.5)]], 30s, diving).0
+    == [:scored(6.5)]
+  expect play([[:slow(4000, 65), :silent, :score(6.5)]], 30s, diving).0 == [:scored(6.5)]
+  expect refusals_sent_to("judge 0") == [none, none, 6.4, none, none, 65]
 }
 
 test "an interrupted round ends at once, and gives no entries" {
