@@ -95,6 +95,10 @@ spec fn has_first_score(
     })
 }
 
+// Each request allows for three pauses: one until it's overdue, one before its follow-up and one
+// after its answer. A request runs in a task of its own, so it's counted where it's started.
+spec fn pauses_allowed() -> Int { 3 * Pace.overdue_at.calls.size - pause_until.calls.size }
+
 pub fn deadline_after(time: Duration) -> MonotonicTime {
   claim last read_clock returned now and result == now + time
 
@@ -165,6 +169,11 @@ pub fn gather(
 
   claim if fails { tasks.Tasks.canceled returned true } else { stop_if_interrupted returned _ }
 
+  // No pause is long enough to run past the deadline, and there's no other way to sleep.
+  claim before pause_until(end) { end <= deadline }
+  claim never uses tasks.Tasks.sleep except [pause_until, Judges.ask]
+  claim never uses Timer except [Judges.ask]
+
   entries = tasks.map(judges, judge => {
     var pace = Pace {
       pauses: backoff.Backoff.new(first_delay: first_pause, max_delay: longest_pause),
@@ -211,14 +220,24 @@ fn ask_until_scored(
   claim before pause_until(end) { end <= deadline }
   claim if fails { tasks.Tasks.canceled returned true }
 
+  // Pauses can't keep following one another, since it takes a request to allow for more.
+  claim before pause_until(_) { pauses_allowed() > 0 }
+  claim if succeeds { pauses_allowed() >= 0 }
+  claim if fails { pauses_allowed() >= 0 }
+  claim listen.calls.size == Pace.overdue_at.calls.size
+
   var found = Finding { mark: :missing(:no_answer), at: MonotonicTime.distant_past() }
   loop {
     invariant listen called or read_clock never called
 
+    // This ties the count to real requests even in a call that never returns.
+    invariant listen.calls.size == Pace.overdue_at.calls.size
+    invariant pauses_allowed() >= 0
+
     now = read_clock()
     if now >= deadline { return found }
 
-    overdue = now + pace.patience
+    overdue = pace.overdue_at(now)
     (later, heard) = tasks.all(
       () => follow_up(judge, ballot, scale, overdue, deadline, edit pace),
       () => request(judge, ballot, scale, overdue, deadline),
@@ -280,6 +299,11 @@ fn follow_up(
   claim before request(_, _, _, _, until) { until == deadline }
   claim before pause_until(end) { end <= deadline }
 
+  // Two of its pauses are allowed for by the request that it runs beside.
+  claim before pause_until(_) { pauses_allowed() + 2 > 0 }
+  claim if succeeds { pauses_allowed() + 2 >= 0 }
+  claim listen.calls.size == Pace.overdue_at.calls.size
+
   if overdue >= deadline { return none }
 
   found = {
@@ -294,6 +318,9 @@ fn follow_up(
   if found.mark is :scored(_) { tasks.cancel_siblings() }
   prevailing(Finding { mark: :missing(:no_answer), at: overdue }, found)
 }
+
+// When a request that starts now will be overdue. Claims count the requests by these calls.
+fn Pace.overdue_at(self, now: MonotonicTime) -> MonotonicTime { now + @patience }
 
 // When a pause that starts now should end.
 fn Pace.next_request(edit self, now: MonotonicTime, deadline: MonotonicTime) -> MonotonicTime {
@@ -334,6 +361,12 @@ fn listen(judge: Str, ballot: Ballot, scale: Scale, time: Duration) -> Heard {
 
 fn pause_until(end: MonotonicTime) {
   claim last tasks.Tasks.canceled returned canceled and fails == canceled
+
+  // It sleeps once, for no longer than the time that's left by a fresh reading of the clock.
+  claim tasks.Tasks.sleep.calls.size == 1
+  claim before tasks.Tasks.sleep(_, micros) {
+    last read_clock returned now and micros <= max((end - now).micros(), 0)
+  }
 
   _ = tasks.sleep(end - read_clock())  // Only a cancel ends it early.
   if tasks.is_canceled() { fail Interrupted {} }
