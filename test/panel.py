@@ -17,7 +17,8 @@ flaky_runs = set()
 class Device(http.server.BaseHTTPRequestHandler):
     """The path is /NAME/FIRST/REVIEW. Each round has a score, "held" for a 7 after `release`,
     "lagging" for a 7 that comes 3.5 s after the response's headers, or "flaky" for a 7 in answer to
-    any request but the first."""
+    any request but the first. "slip" is a 65, and then a 6.5 once that's been refused, and "top"
+    is the largest score."""
 
     def do_POST(self):
         ballot = json.loads(self.rfile.read(int(self.headers["content-length"])))
@@ -31,11 +32,15 @@ class Device(http.server.BaseHTTPRequestHandler):
                 flaky_runs.add(ballot["run"])
                 time.sleep(60)
             score = 7
+        elif score == "slip":
+            score = 6.5 if ballot.get("refused") == 65 else 65
         elif score == "held":
             held.release()
             release.wait(60)
             score = 7
-        body = json.dumps({"ballot": ballot, "judge": judge, "score": float(score)}).encode()
+        elif score == "top":
+            score = "9223372036854775.807"
+        body = f'{{"ballot": {json.dumps(ballot)}, "judge": "{judge}", "score": {score}}}'.encode()
         try:
             self.send_response(200)
             self.send_header("content-length", str(len(body)))
@@ -53,18 +58,18 @@ class Server(http.server.ThreadingHTTPServer):
     request_queue_size = 1024
 
 
-def start(scripts, deadline, stdout=subprocess.PIPE):
+def start(scripts, deadline, stdout=subprocess.PIPE, rules=""):
     judges = [
         {"name": f"j{seat}", "url": f"http://127.0.0.1:{PORT}/j{seat}/{script}"}
         for seat, script in enumerate(scripts)
     ]
     with open("panel.json", "w") as file:
         json.dump({"judges": judges}, file)
-    return start_with("panel.json", deadline, stdout)
+    return start_with("panel.json", deadline, stdout, rules)
 
 
-def start_with(panel, deadline, stdout=subprocess.PIPE):
-    command = [os.environ["PROGRAM"], panel, "dive-7", "--max-spread", "1.5"]
+def start_with(panel, deadline, stdout=subprocess.PIPE, rules=""):
+    command = [os.environ["PROGRAM"], panel, "dive-7", "--max-spread", "1.5", *rules.split()]
     return subprocess.Popen(
         command + ["--deadline", deadline], stdout=stdout, stderr=subprocess.PIPE, text=True
     )
@@ -110,6 +115,18 @@ expect(start(["1/1", "3/3", "7/7", "9/9"], "30s"), 3, "dive-7: FLAGGED")
 
 # A very large panel.
 expect(start(["7/7"] * 500, "40s"), 0, "dive-7: 7\nFirst round: 500 of 500")
+
+# All of its judges slip and are corrected, or all give the largest score.
+expect(
+    start(["slip/7"] * 500, "40s", rules="--max-score 10 --step 0.5 --drop 5 --difficulty 3.4"),
+    0,
+    "dive-7: 6.5\nPoints: 66.30 at difficulty 3.4.\nFirst round: 500 of 500",
+)
+expect(
+    start(["top/7"] * 500, "40s", rules="--step 0.001 --drop 0 --difficulty 10"),
+    0,
+    "dive-7: 9223372036854775.807\nPoints: 276701161105643274.21 at difficulty 10.\n",
+)
 
 # A device that's slow partway through every answer gets through, and until then isn't called wrong.
 expect(start(["7/7", "7/7", "lagging/7"], "6s"), 0, "dive-7: 7\nFirst round: 3 of 3")
