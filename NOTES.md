@@ -21,7 +21,8 @@ None.
 8. A score that's off the scale never counts, and never stops that judge's correction from counting.
 9. A request carries `refused` exactly when an off-scale score has been read from that judge in that
    round, and it's the latest one.
-10. Points are rounded once, from the exact average. The difficulty never decides a review or a flag.
+10. Points are rounded once, from the exact average. The difficulty never decides a review or a
+    flag.
 11. No pause is long enough to run past the deadline, and pauses can't keep following one another
     with no request between.
 

@@ -18,6 +18,9 @@ import ./rounds { Judges }
 import ./scoring { AboveZero, Difficulty, Scale, Score }
 
 // Gathers the judges' scores for one performance, and holds one review if they disagree too widely.
+// Numbers have at most three decimal places. A score that's off the scale of --max-score and --step
+// doesn't count, and that judge's later requests in the round carry the latest one as "refused".
+// A device that still has that score should tell its judge, and send the correction in its place.
 data Options {
   panel: cli.File,          // a JSON file with each judge's name and URL
   performance: Name,        // what the judges are asked to score

@@ -331,6 +331,17 @@ test "the maximum has to be a multiple of the step" {
   })
 }
 
+test "the help explains the contest's rules, and what a device does with a refusal" {
+  with_panel(() => {
+    help = run_command("--help").stdout
+    for part in ["--max-score POINTS", "--step POINTS", "--drop N", "--difficulty FACTOR"] {
+      expect help.contains(part)
+    }
+
+    expect help.contains(`"refused"`) and help.contains("tell its judge")
+  })
+}
+
 test "a bad value for one of the contest's rules is refused by name, before anyone is asked" {
   (option, values): (Str, Str) = each(
     ("--max-score", "0 -1 9.9999 ten"),
