@@ -1,7 +1,11 @@
 # Notes
 
 ## Open questions
-None.
+- **What should a review do about a judge whose score was given by hand?** The ticket doesn't mention
+  reviews. `--score` is typed before the first round, so it's a first-round score, which rule 4 and
+  SPEC.md keep out of a review. SPEC.md also has a review ask everyone, so that judge's device is
+  asked and waited for there. If it's still down, the review lasts until its deadline and goes
+  without that judge, which may leave too few scores. There's no way to enter a card for a review.
 
 ## Rules that must always hold
 1. A result is the average of one round's scores, less the `--drop` highest and as many of the
@@ -10,8 +14,8 @@ None.
    round.
 3. A valid answer that's read before the deadline is never lost, and nothing that's read later
    counts. No judge can hold up the others or keep the round open.
-4. A review's result comes from review scores alone. A first-round score never fills a gap or slips
-   in late.
+4. A review's result comes from review scores alone. A first-round score, even one that's given by
+   hand, never fills a gap or slips in late.
 5. A review is held exactly when the first round's spread exceeds the limit, and there's never a
    second one. If the review's spread exceeds it too, the result is flagged.
 6. With too few scores, or after an interruption, there's an explanation and no result.
@@ -25,6 +29,8 @@ None.
     flag.
 11. No pause is long enough to run past the deadline, and pauses can't keep following one another
     with no request between.
+12. A score that's given by hand counts in the first round for the judge that it names, and for no
+    one else. That judge's device isn't asked or waited for in that round.
 
 ## Other rules
 - A judge with no score is reported with the latest problem. A request that goes unanswered until
@@ -55,3 +61,5 @@ None.
   accented letter is the same whether it's typed as one character or two. Letter case follows
   Unicode's default rules, so "ß" is "ss", but Turkish "İ" isn't "i".
 - A judge's name or a performance can't be blank or have control characters.
+- `--score` is checked after the panel's file, and only the first mistake is reported. Its POINTS is
+  read as the other options' numbers are, so `7.5000` is 7.5 and `1e1` is 10.
