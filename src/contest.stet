@@ -15,7 +15,8 @@ pub data Terms {
   scale: Scale,
   drop: Drop,
   min_scores: Quorum,
-} where min_scores > 2 * drop
+  by_hand: Map<Text, Score> = Map(),  // first-round scores that the head judge entered, by judge
+} where min_scores > 2 * drop, every _, score in by_hand { scale.allows(score) }
 
 pub type Verdict = agreed(Summary) | too_wide(Summary) | too_few
 
@@ -62,7 +63,7 @@ pub fn judge_performance(
   claim if succeeds { hold_round never failed }
 
   // The verdict follows from the result's entries alone. Each judge has one entry, and each score
-  // there is one that its judge sent on the ballot of the result's own round.
+  // there that isn't by hand is one that its judge sent on the ballot of the result's own round.
   claim if succeeds {
     follows_from(result.verdict, scores_in(result.entries), terms)
   }
@@ -70,7 +71,7 @@ pub fn judge_performance(
   claim if succeeds { result.entries.map(entry => entry.judge) == terms.panel }
   claim if succeeds {
     every entry in result.entries {
-      if entry.mark is :scored(score) {
+      if not entry.is_by_hand and entry.mark is :scored(score) {
         any Judges.ask(_, _, _, _) returned answer {
           answer is :replied(reply)
             and reply.judge == entry.judge
@@ -83,6 +84,24 @@ pub fn judge_performance(
     }
   }
 
+  // A score by hand counts for its own judge alone, in place of asking them, and never in a review.
+  claim if succeeds {
+    every entry in result.entries {
+      match result.round {
+        :first => rounds.has_own_hand_score(entry, terms.by_hand)
+        :review => not entry.is_by_hand
+      }
+    }
+  }
+
+  claim before Judges.ask(judge, ballot, _, _) {
+    ballot.round is :review or not terms.by_hand.has(judge)
+  }
+
+  claim before rounds.gather(_, ballot, _, _, by_hand) {
+    if ballot.round is :first { by_hand == terms.by_hand } else { by_hand.is_empty() }
+  }
+
   // No score in a result is off the scale.
   claim if succeeds {
     every entry in result.entries {
@@ -90,9 +109,9 @@ pub fn judge_performance(
     }
   }
 
-  // Each round asks the whole panel, on the same scale, and has all of the time allowed from when
+  // Each round has the whole panel, on the same scale, and has all of the time allowed from when
   // it opens.
-  claim before rounds.gather(judges, _, scale, deadline) {
+  claim before rounds.gather(judges, _, scale, deadline, _) {
     judges == terms.panel
       and scale == terms.scale
       and rounds.deadline_after.calls.size == rounds.gather.calls.size + 1
@@ -103,13 +122,13 @@ pub fn judge_performance(
   // The result has the last round's entries just as they were gathered, so no score is lost.
   claim rounds.gather.calls.size <= 2
   claim if succeeds {
-    last rounds.gather(_, ballot, _, _) returned entries
+    last rounds.gather(_, ballot, _, _, _) returned entries
       and result.entries == entries
       and ballot == Ballot { run, performance, round: result.round }
   }
 
   // The scores that bring a review really are too wide, by the head judge's own limit.
-  claim before rounds.gather(_, ballot, _, _) {
+  claim before rounds.gather(_, ballot, _, _, _) {
     if ballot.round is :review {
       last hold_round returned first
         and last rounds.gather returned entries
@@ -128,8 +147,10 @@ pub fn judge_performance(
 }
 
 fn hold_round(terms: Terms, ballot: Ballot) -> Outcome {
-  entries =
-    rounds.gather(terms.panel, ballot, terms.scale, rounds.deadline_after(terms.time_allowed))
+  // The scores by hand were given before any review opened, so a review has to ask everyone.
+  by_hand = if ballot.round is :first { terms.by_hand } else { Map<Text, Score>() }
+  deadline = rounds.deadline_after(terms.time_allowed)
+  entries = rounds.gather(terms.panel, ballot, terms.scale, deadline, by_hand)
   verdict = decide(scores_in(entries), terms)
   Outcome { round: ballot.round, entries, verdict }
 }

@@ -142,3 +142,34 @@ test "whatever is lost or delayed, a slip never counts, and only goes back to it
     }
   }
 }
+
+const bo_by_hand = Terms { ..five, by_hand: Map.of_pairs([("bo", 7.5)]) }
+
+test "a score by hand counts in its judge's place, and the round ends with the others' last" {
+  sim.set_max_delay(0ms)
+  script(:first, [:score(6), each(:silent, :score(1)), :slow(2000, 7), :score(8), :score(9)])
+  start = Clock.monotonic()
+  outcome = play(Terms { ..bo_by_hand, min_scores: 5 })
+  expect outcome.verdict is :agreed(summary) and summary.average == 7.5
+  expect outcome.entries[1] == Entry { judge: "bo", mark: :scored(7.5), is_by_hand: true }
+  expect Judges.ask(judge: "bo") never called
+  expect Clock.monotonic() - start == 2s
+}
+
+test "a score by hand doesn't fill a gap in a review" {
+  script(:first, [:score(1), :down, :score(3), :score(7), :score(9)])
+  script(:review, [:score(5), :down, :score(5)])
+  outcome = play(bo_by_hand)
+  expect outcome is Outcome { round: :review, verdict: :too_few, .. }
+  expect outcome.entries[1] == Entry { judge: "bo", mark: :missing(:unreachable("refused")) }
+}
+
+test "whatever is lost or delayed, a score by hand is its own judge's, in the first round alone" {
+  script_scores(:first, [1, 2, 3, 7, 9])
+  script_scores(:review, [5, 5, 5, 5, 5])
+  outcome = simulate(() => play(bo_by_hand))
+  for entry in outcome.entries {
+    is_expected = outcome.round is :first and entry.judge == "bo"
+    expect entry.is_by_hand == is_expected and (entry.mark == :scored(7.5)) == is_expected
+  }
+}

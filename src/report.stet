@@ -83,7 +83,10 @@ fn details(outcome: Outcome, terms: Terms) -> Text {
     text += " Spread {points(summary.spread)}, limit {points(terms.max_spread)}."
   }
 
-  for entry in outcome.entries { text += "\n  {entry.judge}: {describe(entry.mark)}" }
+  for entry in outcome.entries {
+    text += "\n  {entry.judge}: {describe(entry.mark)}"
+    if entry.is_by_hand { text += " (by hand)" }
+  }
 
   text
 }

@@ -76,3 +76,11 @@ test "points always have two places, and the difficulty is shown as scores are" 
   expect award_line(summary, 3.1) == "Points: 65.10 at difficulty 3.1.\n"
   expect award_line(summary, 0.001) == "Points: 0.02 at difficulty 0.001.\n"
 }
+
+test "a score by hand is marked, in a review's notice and in a conclusion" {
+  var outcome = too_wide(:first)
+  outcome.entries[1].is_by_hand = true
+  listed = ["  ann: 1", "  bo: 4 (by hand)", "  cy: 7", "  di: 9"]
+  expect review_notice("dive-7", outcome, terms).lines()[2..] == listed
+  expect conclusion("dive-7", outcome, terms, none).lines()[2..] == listed
+}

@@ -34,7 +34,7 @@ pub type Problem =
 // A missing score has the last problem that was seen before the deadline.
 pub type Mark = scored(Score) | missing(Problem)
 
-pub data Entry { judge: Text, mark: Mark }
+pub data Entry { judge: Text, mark: Mark, is_by_hand: Bool = false }
 
 pub data Interrupted {}
 
@@ -95,6 +95,15 @@ spec fn has_first_score(
     })
 }
 
+// Whether the entry is marked as by hand exactly when its judge was given a score that way, and has
+// that score if so.
+pub spec fn has_own_hand_score(entry: Entry, by_hand: Map<Text, Score>) -> Bool {
+  match by_hand.get(entry.judge) {
+    some(score) => entry.is_by_hand and entry.mark == :scored(score)
+    none => not entry.is_by_hand
+  }
+}
+
 // Each request allows for three pauses: one until it's overdue, one before its follow-up and one
 // after its answer. A request runs in a task of its own, so it's counted where it's started.
 spec fn pauses_allowed() -> Int { 3 * Pace.overdue_at.calls.size - pause_until.calls.size }
@@ -105,22 +114,33 @@ pub fn deadline_after(time: Duration) -> MonotonicTime {
   read_clock() + time
 }
 
-// Returns an entry for each judge, as soon as all of them have scored or the time is up.
+// Returns an entry for each judge, as soon as all of them have scored or the time is up. A judge
+// who has a score in `by_hand` isn't asked.
 pub fn gather(
   judges: [Text],
   ballot: Ballot,
   scale: Scale,
   deadline: MonotonicTime,
+  by_hand: Map<Text, Score> = Map(),
 ) -> List<Entry> {
+  proved require every _, score in by_hand { scoring.is_on_scale(score, scale) }
+
   claim if succeeds { result.size == judges.size }
   claim if succeeds {
     every seat, entry in result { entry.judge == judges[seat] }
   }
 
-  // Each score is one that its judge sent, on this very ballot, during this call.
+  // A score by hand goes to its own judge and no other, and that judge is never asked.
+  claim if succeeds {
+    every entry in result { has_own_hand_score(entry, by_hand) }
+  }
+
+  claim before Judges.ask(asked, _, _, _) { not by_hand.has(asked) }
+
+  // Each other score is one that its judge sent, on this very ballot, during this call.
   claim if succeeds {
     every entry in result {
-      if entry.mark is :scored(score) {
+      if not entry.is_by_hand and entry.mark is :scored(score) {
         any Judges.ask(_, _, _, _) returned answer {
           answer == :replied(Reply { ballot, judge: entry.judge, score })
         }
@@ -149,7 +169,7 @@ pub fn gather(
   claim if succeeds {
     every entry in result {
       match entry.mark {
-        :scored(score) => any listen(judge, _, _, _) returned heard {
+        :scored(score) => entry.is_by_hand or any listen(judge, _, _, _) returned heard {
           judge == entry.judge and good_score(heard, judge, ballot, scale, deadline) == score
         }
         :missing(_) => any read_clock() returned now { now >= deadline }
@@ -161,7 +181,7 @@ pub fn gather(
   claim before Judges.ask(_, sent, shown, _) { sent == ballot and shown == scale }
   claim if succeeds {
     every entry in result {
-      any ask_until_scored(judge, _, _, until, _) returned found {
+      entry.is_by_hand or any ask_until_scored(judge, _, _, until, _) returned found {
         judge == entry.judge and until == deadline and found.mark == entry.mark
       }
     }
@@ -175,6 +195,10 @@ pub fn gather(
   claim never uses Timer except [Judges.ask]
 
   entries = tasks.map(judges, judge => {
+    if by_hand.get(judge) is some(score) {
+      return Entry { judge, mark: :scored(score), is_by_hand: true }
+    }
+
     var pace = Pace {
       pauses: backoff.Backoff.new(first_delay: first_pause, max_delay: longest_pause),
     }
@@ -213,7 +237,9 @@ fn ask_until_scored(
   // A judge is asked if there's any time to do so.
   claim listen called
     or (read_clock.calls.size == 1 and any read_clock() returned now { now >= deadline })
-  claim before Judges.ask(_, sent, shown, _) { sent == ballot and shown == scale }
+  claim before Judges.ask(asked, sent, shown, _) {
+    asked == judge and sent == ballot and shown == scale
+  }
 
   // Each request may take until the deadline, and no wait is set to end after it.
   claim before request(_, _, _, _, until) { until == deadline }
@@ -295,7 +321,10 @@ fn follow_up(
     }
   }
 
-  claim before Judges.ask(_, sent, shown, _) { sent == ballot and shown == scale }
+  claim before Judges.ask(asked, sent, shown, _) {
+    asked == judge and sent == ballot and shown == scale
+  }
+
   claim before request(_, _, _, _, until) { until == deadline }
   claim before pause_until(end) { end <= deadline }
 
