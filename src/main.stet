@@ -13,6 +13,7 @@ import uuid
 import web
 import ./contest { Outcome, Terms }
 import ./devices { Devices }
+import ./hand_scores
 import ./report
 import ./rounds { Judges }
 import ./scoring { AboveZero, Difficulty, Scale, Score }
@@ -33,6 +34,9 @@ data Options {
   // the scores a round needs: 4 by default, or 3 for a panel of three. With a --drop N of 2 or
   // more, it's 2N + 2, or 2N + 1 for a panel of that size, which is the fewest allowed
   min_scores: contest.Quorum?,
+  // a judge's first-round score, entered by hand, as in ed=7.5. Give it at most once for each
+  // judge. Their device is then only asked in a review, where this score doesn't count
+  score: List<cli.AnyText>,
 }
   where min_scores is not some(count) or count > 2 * drop,
     "--min-scores: must be more than twice --drop",
@@ -47,6 +51,7 @@ Options is cli.Cli {
   max_score as "--max-score POINTS"
   step as "--step POINTS"
   difficulty as "--difficulty FACTOR"
+  score as "--score NAME=POINTS"
 }
 
 type TimeAllowed = Duration where it > 0s, "must be longer than 0s"
@@ -195,6 +200,15 @@ fn main() -> u8 {
       and used.panel == loaded.0
   }
 
+  // The scores by hand are those of --score, checked against that panel and scale.
+  claim before contest.judge_performance(used, _, _, _) {
+    last hand_scores.parse(arguments, used.panel, used.scale) returned scores
+      and used.by_hand == scores
+      and any cli.read<Options>(_, _, _, _, _) returned given {
+        arguments == given.score.map(argument => argument.text())
+      }
+  }
+
   // Standard output gets at most one result, which gives the verdict that the judging came to.
   claim never uses Stdout except [io.write_stdout, cli.read, cli.report]
   claim io.write_stdout.calls.size <= 1
@@ -240,7 +254,9 @@ fn main() -> u8 {
 
   claim before tasks.Exit.quit(code) {
     cli.read<Options> never returned _  // as with --help
-      or (load_panel failed _ and contest.judge_performance never called and code == 2)
+      or ((load_panel failed _ or hand_scores.parse failed _)
+        and contest.judge_performance never called
+        and code == 2)
       or (last publish returned ending and code == ending.exit_code)
   }
 
@@ -279,14 +295,23 @@ fn main() -> u8 {
       tasks.quit(io.report(Ending.bad_setup.exit_code, "panel: {e.reason}"))
     }
 
+    scale = Scale { max_score: options.max_score, step: options.step }
+    entered = options.score.map(argument => argument.text())
+    by_hand = hand_scores.parse(entered, panel, scale) catch e {
+      argument = system.unquoted_line("\"{e.argument}\"")
+      message: LogLine = "panel: --score {argument}: {e.mistake.reason}"
+      tasks.quit(io.report(Ending.bad_setup.exit_code, message))
+    }
+
     // The difficulty is left out, so that it can't decide a review or a flag.
     terms = Terms {
       panel,
       time_allowed: options.deadline,
       max_spread: options.max_spread,
-      scale: Scale { max_score: options.max_score, step: options.step },
+      scale,
       drop: options.drop,
       min_scores: options.min_scores else contest.default_quorum(panel.size, options.drop),
+      by_hand,
     }
 
     outcome = consult_panel(options.performance, terms, judges) catch rounds.Interrupted(_) {

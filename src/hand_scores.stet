@@ -1,0 +1,65 @@
+// The scores that the head judge enters with --score, for judges whose devices are down.
+import ./scoring { Points, Scale, Score }
+
+pub table Mistake | reason: LogLine {
+  no_equals       | "must be NAME=POINTS"
+  unknown_name    | "that name isn't on the panel"
+  repeated_name   | "that name was given twice"
+  invalid_score   | "that isn't a valid score, which is 0 or more with at most three decimal places"
+  off_scale       | "that score is off the scale"
+}
+
+pub data BadScore { argument: Text, mistake: Mistake }
+
+spec fn name_in(argument: Str) -> Str { argument.cut_last('=').0 }
+
+spec fn points_in(argument: Str) -> Points? { Points.read(try argument.cut_last('=').1) }
+
+spec fn is_valid(argument: Str, panel: [Text], scale: Scale) -> Bool {
+  panel.has(name_in(argument))
+    and points_in(argument) is some(points)
+    and points >= 0
+    and scoring.is_on_scale(points, scale)
+}
+
+// Reads arguments such as "ed=7.5", and returns their scores by judge.
+pub fn parse(arguments: [Text], panel: [Text], scale: Scale) -> Map<Text, Score> {
+  // Each score goes to the judge that it names, and nobody else gets one.
+  claim if succeeds {
+    every argument in arguments {
+      result.get(name_in(argument)) is some(score) and points_in(argument) == score
+    }
+  }
+
+  claim if succeeds {
+    every judge, score in result {
+      panel.has(judge)
+        and scoring.is_on_scale(score, scale)
+        and any argument in arguments { name_in(argument) == judge }
+    }
+  }
+
+  // Only an invalid argument or a repeated name is refused, and a repeat never gets through.
+  claim if succeeds { result.size == arguments.size }
+  claim if fails {
+    any at, argument in arguments {
+      not is_valid(argument, panel, scale)
+        or any earlier in arguments[..at] { name_in(earlier) == name_in(argument) }
+    }
+  }
+
+  var scores = Map<Text, Score>()
+  for argument in arguments {
+    (judge, some(written)) = argument.cut_last('=')
+      else fail BadScore { argument, mistake: :no_equals }
+    if not panel.has(judge) { fail BadScore { argument, mistake: :unknown_name } }
+    if scores.has(judge) { fail BadScore { argument, mistake: :repeated_name } }
+    score = parse_score(written) else fail BadScore { argument, mistake: :invalid_score }
+    if not scale.allows(score) { fail BadScore { argument, mistake: :off_scale } }
+    scores[judge] = score
+  }
+
+  scores
+}
+
+fn parse_score(text: Str) -> Score? { Score.of(try Points.read(text)) }
