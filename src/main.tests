@@ -538,6 +538,7 @@ test "whatever fails, a result after a disagreement comes from the review alone"
 shared type CardDevices {
   contest: model.Contest,
   rules: model.Rules,
+  hand_seats: List<Int>,
   opened: Map<Text, Moment> = Map(),
 }
 
@@ -547,6 +548,7 @@ CardDevices is Peers {
     round = request.text_at("round")
     judges = @contest.judges()
     seat = request.route[1].to_int() else panic("a device's path is its seat")
+    expect round == "review" or not @hand_seats.has(seat)
     card = if round == "first" { judges[seat].first } else { judges[seat].review }
     name = model.name_at(seat)
     score = model.written(card.mark.units())
@@ -568,23 +570,28 @@ CardDevices is Peers {
   }
 }
 
-fn expect_model(contest: model.Contest, rules: model.Rules) {
+fn expect_model(contest: model.Contest, rules: model.Rules, hand_seats: [Int] = []) {
   sim.set_max_delay(0ms)
-  with Peers = CardDevices { contest, rules } {
+  with Peers = CardDevices { contest, rules, hand_seats } {
     listed = List.filled_by(contest.judges().size, seat => model.name_at(seat))
     seats = List.filled_by(listed.size, seat => (listed[seat][..], "{peer_address("desk")}/{seat}"))
     scenarios.run(main, autostart: false, files: [("panel.json", panel_file(seats))], () => {
       var command = "panel.json 'vault 2' --deadline {contest.seconds}s"
-      command += " --max-spread {model.written(contest.max_spread(rules))}"
+      command += " --max-spread {model.written(contest.max_spread(rules, hand_seats))}"
       if contest.min_scores is some(count) { command += " --min-scores {count}" }
       if rules.max_score is some(top) { command += " --max-score {model.written(top.units)}" }
       if rules.step is some(step) { command += " --step {model.written(step.units)}" }
       if rules.drop is some(count) { command += " --drop {count}" }
       if rules.difficulty is some(factor) { command += " --difficulty {model.written(factor)}" }
+      for seat in hand_seats { command += " --score {contest.hand_score(seat)}" }
 
-      model.Ending { exit_code, stdout, stderr, rounds } = contest.ending("vault 2", rules)
+      model.Ending { exit_code, stdout, stderr, rounds } =
+        contest.ending("vault 2", rules, hand_seats)
       expect run_command(command) == CommandResult { exit_code, stdout, stderr }
-      expect Peers.opened.size == rounds
+
+      // No device hears of a first round that's all by hand.
+      is_unseen = rounds > 0 and hand_seats.size == listed.size
+      expect Peers.opened.size == if is_unseen { rounds - 1 } else { rounds }
     })
   }
 }
@@ -600,6 +607,16 @@ test "it matches the model under a contest's own rules too" (
 ) {
   set_time_limit(120s)
   expect_model(contest, rules)
+}
+
+test "it matches the model when any of the scores are given by hand, in any order" (
+  contest: model.Contest,
+  rules: model.Rules?,
+  picks: List<u8>,
+) {
+  set_time_limit(120s)
+  hand_seats = Set.of(picks.map(pick => Int(pick) % contest.judges().size)).keys()
+  expect_model(contest, rules else model.Rules {}, hand_seats)
 }
 
 // ## Interruptions

@@ -108,6 +108,18 @@ fn Card.counts(self, rules: Rules) -> Bool { @problem(rules) is none }
 
 pub fn Contest.judges(self) -> List<Judge> { (copy @core[..]) + @extra }
 
+// `by_hand` has the seats whose first card is given by --score, in the command line's order. Such a
+// card is there from the start, whatever the device would do.
+fn Contest.first_cards(self, by_hand: [Int]) -> List<Card> {
+  var cards = @judges().map(judge => judge.first)
+  for seat in by_hand { cards[seat].timing = :at_once }
+  cards
+}
+
+pub fn Contest.hand_score(self, seat: Int) -> Text {
+  "{name_at(seat)}={written(@judges()[seat].first.mark.units())}"
+}
+
 // The names aren't in alphabetical order, since a report has to keep the panel's.
 pub fn name_at(seat: Int) -> Text { "judge{20 - seat}" }
 
@@ -148,8 +160,8 @@ fn tally(cards: [Card], rules: Rules) -> Tally? {
   Tally { dropped: dropped.sorted(), average, spread, points_line }
 }
 
-pub fn Contest.max_spread(self, rules: Rules) -> Int {
-  first = tally(@judges().map(judge => judge.first), rules)?.spread else 0
+pub fn Contest.max_spread(self, rules: Rules, by_hand: [Int]) -> Int {
+  first = tally(@first_cards(by_hand), rules)?.spread else 0
   review = tally(@judges().map(judge => judge.review), rules)?.spread else 0
   match @limit {
     :fixed(mark) => mark.units()
@@ -180,13 +192,20 @@ fn listed(scores: [Int]) -> Text {
 }
 
 // Returns the round's tally, or none if it has too few scores, and the lines below its headline.
-fn Contest.round(self, title: Str, cards: [Card], rules: Rules) -> (Tally?, Text) {
+fn Contest.round(
+  self,
+  title: Str,
+  cards: [Card],
+  rules: Rules,
+  limit: Int,
+  by_hand: [Int],
+) -> (Tally?, Text) {
   scored = cards.count(card => card.counts(rules))
   found = if scored < @needed(rules) { none } else { tally(cards, rules) }
   var text = "{title}: {scored} of {cards.size} judges scored."
   if found is some(sums) {
     text += " Dropped {listed(sums.dropped)}."
-    text += " Spread {written(sums.spread)}, limit {written(@max_spread(rules))}."
+    text += " Spread {written(sums.spread)}, limit {written(limit)}."
   }
 
   for seat, card in cards {
@@ -197,12 +216,13 @@ fn Contest.round(self, title: Str, cards: [Card], rules: Rules) -> (Tally?, Text
     }
 
     text += "\n  {name_at(seat)}: {said}"
+    if by_hand.has(seat) { text += " (by hand)" }
   }
 
   (found, text + "\n")
 }
 
-pub fn Contest.ending(self, performance: Str, rules: Rules) -> Ending {
+pub fn Contest.ending(self, performance: Str, rules: Rules, by_hand: [Int]) -> Ending {
   judges = @judges()
   needed = @needed(rules)
   if needed < rules.fewest() {
@@ -220,22 +240,29 @@ pub fn Contest.ending(self, performance: Str, rules: Rules) -> Ending {
     return Ending { exit_code: 2, stderr, rounds: 0 }
   }
 
+  cards = @first_cards(by_hand)
+  if by_hand.first_where(seat => not cards[seat].counts(rules)) is some(seat) {
+    stderr = "panel: --score \"{@hand_score(seat)}\": that score is off the scale\n"
+    return Ending { exit_code: 2, stderr, rounds: 0 }
+  }
+
+  limit = @max_spread(rules, by_hand)
   too_few = "{performance}: no result, as a round needs at least {needed} scores\n"
-  (opening, first_text) = @round("First round", judges.map(judge => judge.first), rules)
+  (opening, first_text) = @round("First round", cards, rules, limit, by_hand)
   first = opening else return Ending { exit_code: 1, stderr: too_few + first_text, rounds: 1 }
-  if first.spread <= @max_spread(rules) {
+  if first.spread <= limit {
     stdout = "{performance}: {written(first.average)}\n{first.points_line}{first_text}"
     return Ending { exit_code: 0, stdout, rounds: 1 }
   }
 
   notice =
     "{performance}: the spread is too wide, so a review is open for {@seconds}s\n{first_text}"
-  (closing, review_text) = @round("Review", judges.map(judge => judge.review), rules)
+  (closing, review_text) = @round("Review", judges.map(judge => judge.review), rules, limit, [])
   review = closing
     else return Ending { exit_code: 1, stderr: notice + too_few + review_text, rounds: 2 }
 
   average = written(review.average)
-  (exit_code, headline): (Int, Text) = if review.spread <= @max_spread(rules) {
+  (exit_code, headline): (Int, Text) = if review.spread <= limit {
     (0, average)
   } else {
     (3, "FLAGGED for the head judge. Average {average}, but the review's spread is too wide.")
