@@ -128,6 +128,23 @@ expect(
     "dive-7: 9223372036854775.807\nPoints: 276701161105643274.21 at difficulty 10.\n",
 )
 
+# All of its scores are given by hand, and no device is asked unless they bring a review.
+by_hand = " ".join(f"--score j{seat}=9223372036854775.807" for seat in range(500))
+expect(
+    start(["held/held"] * 500, "40s", rules=by_hand),
+    0,
+    "dive-7: 9223372036854775.807\nFirst round: 500 of 500",
+)
+assert not held.acquire(blocking=False)
+
+by_hand = " ".join(f"--score j{seat}={seat}" for seat in range(500))
+expect(
+    start(["7/6"] * 500, "40s", rules=by_hand),
+    0,
+    "dive-7: 6\nReview: 500 of 500",
+    "j499: 499 (by hand)",
+)
+
 # A device that's slow partway through every answer gets through, and until then isn't called wrong.
 expect(start(["7/7", "7/7", "lagging/7"], "6s"), 0, "dive-7: 7\nFirst round: 3 of 3")
 expect(start(["7/7", "7/7", "lagging/7"], "3400ms"), 1, stderr_part="didn't answer in time")
