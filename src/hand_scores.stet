@@ -49,7 +49,11 @@ pub fn parse(arguments: [Text], panel: [Text], scale: Scale) -> Map<Text, Score>
   }
 
   var scores = Map<Text, Score>()
-  for argument in arguments {
+  for at, argument in arguments {
+    invariant every named, _ in scores {
+      any earlier in arguments[..at] { name_in(earlier) == named }
+    }
+
     (judge, some(written)) = argument.cut_last('=')
       else fail BadScore { argument, mistake: :no_equals }
     if not panel.has(judge) { fail BadScore { argument, mistake: :unknown_name } }
