@@ -1,0 +1,103 @@
+#!/usr/bin/env python3
+"""Runs the built program, $PROGRAM, against a device whose replies are written byte by byte.
+
+Judges ann, bo, cy and di send 6, 7, 7.5 and 8. The fifth, ed, has the device that's being tried.
+A device is a function of a request's body, which yields the pieces of its response."""
+import collections
+import json
+import os
+import socketserver
+import subprocess
+import threading
+import time
+import uuid
+
+PORT = int(os.environ["PORT"])
+FOUR = {"ann": 6, "bo": 7, "cy": 7.5, "di": 8}
+INVALID = "no score (sent a reply that isn't a valid score)"
+devices = {}  # by path
+
+
+class Handler(socketserver.StreamRequestHandler):
+    def handle(self):
+        try:
+            _, path, _ = self.rfile.readline().decode().split()
+            headers = dict(line.split(b":", 1) for line in iter(self.rfile.readline, b"\r\n"))
+            for piece in devices[path](self.rfile.read(int(headers[b"content-length"]))):
+                self.wfile.write(piece)
+        except (OSError, ValueError):
+            pass  # The program has closed the connection.
+
+
+class Server(socketserver.ThreadingTCPServer):
+    allow_reuse_address = daemon_threads = True
+    request_queue_size = 128
+
+
+def reply(ballot, judge="ed", score=7):
+    return b'{"ballot": %s, "judge": "%s", "score": %s}' % (
+        ballot, judge.encode(), str(score).encode(),
+    )
+
+
+def head(status=200, header=b""):
+    return b"HTTP/1.1 %d -\r\nconnection: close\r\n%s\r\n" % (status, header)
+
+
+def with_length(body, status=200):
+    return head(status, b"content-length: %d\r\n" % len(body)) + body
+
+
+def at_once(judge):
+    return lambda ballot: [with_length(reply(ballot, judge, FOUR[judge]))]
+
+
+Run = collections.namedtuple("Run", "exit_code lines")
+
+
+def run(ed, deadline="1s", others=at_once):
+    run_id = uuid.uuid4().hex
+    judges = []
+    for name in [*FOUR, "ed"]:
+        devices[f"/{run_id}/{name}"] = ed if name == "ed" else others(name)
+        judges.append({"name": name, "url": f"http://127.0.0.1:{PORT}/{run_id}/{name}"})
+    with open(run_id, "w") as file:
+        json.dump({"judges": judges}, file)
+
+    command = [os.environ["PROGRAM"], run_id, "dive-7", "--max-spread", "1.5"]
+    process = subprocess.Popen(
+        command + ["--deadline", deadline], stdout=subprocess.PIPE, stderr=subprocess.STDOUT
+    )
+    lines = process.stdout.read().decode().splitlines()
+    return Run(process.wait(), lines)
+
+
+def expect(result, said_of_ed, case=""):
+    average = "7.167" if said_of_ed == "7" else "7.25"
+    ending = (result.exit_code, result.lines[0], result.lines[-1])
+    assert ending == (0, f"dive-7: {average}", f"  ed: {said_of_ed}"), (case, result)
+
+
+def many_keys(count):
+    return b"{" + b'"":0,' * count + b'"":0}'
+
+
+def check_large_reply_before_the_deadline():
+    """Ed's 16.5 MB comes at 1.82 s of 2 s, and the others' scores at 1.88 s."""
+    large = with_length(many_keys(3_300_000))
+
+    def held_until(seconds, device):
+        def held(ballot):
+            time.sleep(max(began + seconds - time.monotonic(), 0))
+            yield from device(ballot)
+
+        return held
+
+    ed = held_until(1.82, lambda _: [large])
+    began = time.monotonic()
+    expect(run(ed, "2s", lambda judge: held_until(1.88, at_once(judge))), INVALID)
+
+
+threading.Thread(target=Server(("127.0.0.1", PORT), Handler).serve_forever, daemon=True).start()
+
+check_large_reply_before_the_deadline()
