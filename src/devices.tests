@@ -61,3 +61,23 @@ test "a reply that time cut short is late, and one that broke off is unreadable"
     == :no_score(:no_answer)
   expect answer_to(:truncated(200, each(:ended_early, :bad_framing))) == :no_score(:unreadable)
 }
+
+type Status = u16 where 200 <= it <= 599
+type BodySize = Int where 100 <= it <= 200_000
+
+test "only a 200 of at most 65,536 bytes holds a reply, and any other status speaks for itself" (
+  drawn_status: Status,
+  drawn_size: BodySize,
+) {
+  body = `{"ballot":` + ballot_json + `,"judge":"ann","score":7.5}`
+  for status in [200, 202, drawn_status] {
+    for size in [65_536, 65_537, drawn_size] {
+      expect answer_to(web.reply(status, body + " ".repeat(size - body.size))) == match status {
+        200 if size <= 65_536 => :replied(Reply { ballot, judge: "ann", score: 7.5 })
+        200 => :no_score(:unreadable)
+        202 => :no_score(:not_ready)
+        else => :no_score(:bad_status(status))
+      }
+    }
+  }
+}

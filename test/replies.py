@@ -4,6 +4,8 @@
 Judges ann, bo, cy and di send 6, 7, 7.5 and 8. The fifth, ed, has the device that's being tried.
 A device is a function of a request's body, which yields the pieces of its response."""
 import collections
+import concurrent.futures
+import itertools
 import json
 import os
 import socketserver
@@ -15,6 +17,8 @@ import uuid
 PORT = int(os.environ["PORT"])
 FOUR = {"ann": 6, "bo": 7, "cy": 7.5, "di": 8}
 INVALID = "no score (sent a reply that isn't a valid score)"
+CHUNKED = b"transfer-encoding: chunked\r\n"
+LIMIT = 65_536
 devices = {}  # by path
 
 
@@ -48,11 +52,23 @@ def with_length(body, status=200):
     return head(status, b"content-length: %d\r\n" % len(body)) + body
 
 
+def chunked(body, status=200):
+    parts = [body[at : at + 1000] for at in range(0, len(body), 1000)] + [b""]
+    return head(status, CHUNKED) + b"".join(b"%x\r\n%s\r\n" % (len(part), part) for part in parts)
+
+
+def with_no_length(body, status=200):
+    return head(status) + body
+
+
+FRAMINGS = [with_length, chunked, with_no_length]
+
+
 def at_once(judge):
     return lambda ballot: [with_length(reply(ballot, judge, FOUR[judge]))]
 
 
-Run = collections.namedtuple("Run", "exit_code lines")
+Run = collections.namedtuple("Run", "exit_code lines cpu_seconds")
 
 
 def run(ed, deadline="1s", others=at_once):
@@ -69,13 +85,20 @@ def run(ed, deadline="1s", others=at_once):
         command + ["--deadline", deadline], stdout=subprocess.PIPE, stderr=subprocess.STDOUT
     )
     lines = process.stdout.read().decode().splitlines()
-    return Run(process.wait(), lines)
+    _, status, usage = os.wait4(process.pid, 0)
+    return Run(os.waitstatus_to_exitcode(status), lines, usage.ru_utime + usage.ru_stime)
 
 
 def expect(result, said_of_ed, case=""):
     average = "7.167" if said_of_ed == "7" else "7.25"
     ending = (result.exit_code, result.lines[0], result.lines[-1])
     assert ending == (0, f"dive-7: {average}", f"  ed: {said_of_ed}"), (case, result)
+
+
+def for_each(check, *choices):
+    """Checks every combination, a few at a time, since most of them wait for the deadline."""
+    with concurrent.futures.ThreadPoolExecutor(8) as pool:
+        list(pool.map(lambda case: check(*case), itertools.product(*choices)))
 
 
 def many_keys(count):
@@ -98,6 +121,57 @@ def check_large_reply_before_the_deadline():
     expect(run(ed, "2s", lambda judge: held_until(1.88, at_once(judge))), INVALID)
 
 
+def endless(start, unit):
+    return lambda _: itertools.chain([start], itertools.repeat(unit * 1000))
+
+
+COSTLY = {
+    "endless interim responses": endless(b"", b"HTTP/1.1 100 Continue\r\n\r\n"),
+    "endless headers": endless(b"HTTP/1.1 200 OK\r\n", b"a: b\r\n"),
+    "endless body": endless(head(), b" " * 100),
+    "endless tiny chunks": endless(head(200, CHUNKED), b"1\r\n \r\n"),
+    "endless chunk extensions": endless(head(200, CHUNKED), b"1" + b";a=b" * 250 + b"\r\n \r\n"),
+    "endless trailers": endless(head(200, CHUNKED) + b"0\r\n", b"a: b\r\n"),
+    "16.5 MB of keys": lambda _: [with_length(many_keys(3_300_000))],
+    "keys within the limit": lambda _: [with_length(many_keys(13_000))],
+    "deep nesting": lambda _: [with_length(b'{"a":' + b"[" * 65_000)],
+    "a long score": lambda ballot: [with_length(reply(ballot, score="7" * 65_000))],
+    "a long exponent": lambda ballot: [with_length(reply(ballot, score="1e-" + "9" * 18))],
+}
+
+
+def check_costly_reply(kind):
+    """While the program works on one reply it reads no other. A score may have just 0.1 s to be
+    read, so no reply may take half of that."""
+    requests = []
+
+    def ed(ballot):
+        requests.append(ballot)
+        return COSTLY[kind](ballot)
+
+    result = run(ed)
+    assert result.exit_code == 0 and result.lines[0] == "dive-7: 7.25", (kind, result)
+    assert result.cpu_seconds < 0.05 * len(requests), (kind, len(requests), result)
+
+
+def check_size(frame, size, status):
+    result = run(lambda ballot: [frame(reply(ballot).ljust(size), status)])
+    said = {
+        200: "7" if size <= LIMIT else INVALID,
+        202: "no score (still deciding)",
+        503: "no score (answered with status 503)",
+    }
+    expect(result, said[status], (frame, size, status))
+
+
+def check_score_after_large_reply():
+    sizes = [LIMIT + 1]
+    expect(run(lambda ballot: [with_length(reply(ballot).ljust(sizes.pop() if sizes else 0))]), "7")
+
+
 threading.Thread(target=Server(("127.0.0.1", PORT), Handler).serve_forever, daemon=True).start()
 
 check_large_reply_before_the_deadline()
+for_each(check_costly_reply, COSTLY)
+for_each(check_size, FRAMINGS, [LIMIT, LIMIT + 1, 100_000], [200, 202, 503])
+check_score_after_large_reply()
