@@ -13,7 +13,8 @@
 2. However many requests a judge answers, that judge counts once in a round, and only for that
    round.
 3. A valid answer that's read before the deadline is never lost, and nothing that's read later
-   counts. No judge can hold up the others or keep the round open.
+   counts. No judge can keep the round open, and whatever one device sends, the other judges' scores
+   that are given in time count.
 4. A review's result comes from review scores alone. A first-round score, even one that's given by
    hand, never fills a gap or slips in late.
 5. A review is held exactly when the first round's spread exceeds the limit, and there's never a
@@ -31,6 +32,7 @@
     with no request between.
 12. A score that's given by hand counts in the first round for the judge that it names, and for no
     one else. That judge's device isn't asked or waited for in that round.
+13. A reply whose body is over 65,536 bytes never counts.
 
 ## Other rules
 - A judge with no score is reported with the latest problem. A request that goes unanswered until

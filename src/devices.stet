@@ -2,12 +2,15 @@
 import json
 import web
 import ./ballots { Ballot, Reply }
-import ./rounds { Judges }
+import ./rounds { Judges, Problem }
 import ./scoring { Scale, Score }
 
 // A device that has left the network refuses nothing, and the system tries it less and less often.
 // Starting afresh finds it sooner when it comes back.
 const connect_timeout = 2s
+
+// No other judge is heard while a reply is being decoded, so that has to be quick.
+const max_reply_bytes = 65_536
 
 // Each judge's address, by name.
 pub data Devices { sites: Map<Text, web.Site> }
@@ -28,11 +31,14 @@ pub Devices is Judges {
       body: :json(request_body(ballot, scale, refused)),
       effect: :repeatable,
       timeout: forever,
+      max_body: max_reply_bytes,
     }
 
     sent = web.Client { site, network: web.Network { connect_timeout } }.send("/", request)
     match sent {
-      :response(response) => read_response(response)
+      :response(response) if response.status == 200 => read_reply(response.body)
+      :response(web.Response { status, .. }) | :too_large(status, :body) =>
+        :no_score(problem_with(status))
       :timed_out | :canceled(_) => :no_score(:no_answer)
       :truncated(_, :timed_out | :stalled | :out_of_time) => :no_score(:no_answer)
       :too_large(_, _) | :truncated(_, _) => :no_score(:unreadable)
@@ -60,10 +66,13 @@ fn request_body(ballot: Ballot, scale: Scale, refused: Score?) -> Text {
   body.finish()
 }
 
-fn read_response(response: web.Response) -> Judges.ask {
-  match response.status {
-    200 => :replied(json.decode<Reply>(response.body) catch _ { return :no_score(:unreadable) })
-    202 => :no_score(:not_ready)
-    else => :no_score(:bad_status(response.status))
-  }
+fn read_reply(body: [u8]) -> Judges.ask {
+  :replied(json.decode<Reply>(body) catch _ { return :no_score(:unreadable) })
+}
+
+// Why a response with this status has no score, when its body isn't read.
+table problem_with(status: u16) -> Problem {
+  200  => :unreadable
+  202  => :not_ready
+  else => :bad_status(status)
 }
