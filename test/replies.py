@@ -9,12 +9,13 @@ import itertools
 import json
 import os
 import socketserver
+import ssl
 import subprocess
 import threading
 import time
 import uuid
 
-PORT = int(os.environ["PORT"])
+PORTS = {"http": int(os.environ["PORT"]), "https": int(os.environ["PORT"]) + 1}
 FOUR = {"ann": 6, "bo": 7, "cy": 7.5, "di": 8}
 INVALID = "no score (sent a reply that isn't a valid score)"
 CHUNKED = b"transfer-encoding: chunked\r\n"
@@ -36,6 +37,26 @@ class Handler(socketserver.StreamRequestHandler):
 class Server(socketserver.ThreadingTCPServer):
     allow_reuse_address = daemon_threads = True
     request_queue_size = 128
+
+
+class TlsServer(Server):
+    """Closes each connection without TLS's close_notify, as Python does by default."""
+
+    def __init__(self, *arguments):
+        super().__init__(*arguments)
+        subprocess.run(
+            "openssl req -x509 -newkey ec -pkeyopt ec_paramgen_curve:prime256v1 -nodes -days 2"
+            " -subj /CN=desk -addext subjectAltName=IP:127.0.0.1"
+            " -addext basicConstraints=critical,CA:FALSE -keyout key.pem -out cert.pem".split(),
+            check=True,
+            capture_output=True,
+        )
+        os.environ["SSL_CERT_FILE"] = os.path.abspath("cert.pem")
+        context = ssl.SSLContext(ssl.PROTOCOL_TLS_SERVER)
+        context.load_cert_chain("cert.pem", "key.pem")
+        self.socket = context.wrap_socket(
+            self.socket, server_side=True, do_handshake_on_connect=False
+        )
 
 
 def reply(ballot, judge="ed", score=7):
@@ -71,12 +92,17 @@ def at_once(judge):
 Run = collections.namedtuple("Run", "exit_code lines cpu_seconds")
 
 
-def run(ed, deadline="1s", others=at_once):
+def run(ed, deadline="1s", others=at_once, scheme="http"):
+    return run_panel({**{name: others(name) for name in FOUR}, "ed": ed}, deadline, scheme)
+
+
+def run_panel(panel, deadline, scheme):
     run_id = uuid.uuid4().hex
     judges = []
-    for name in [*FOUR, "ed"]:
-        devices[f"/{run_id}/{name}"] = ed if name == "ed" else others(name)
-        judges.append({"name": name, "url": f"http://127.0.0.1:{PORT}/{run_id}/{name}"})
+    for name, device in panel.items():
+        path = f"/{run_id}/{name}"
+        devices[path] = device
+        judges.append({"name": name, "url": f"{scheme}://127.0.0.1:{PORTS[scheme]}{path}"})
     with open(run_id, "w") as file:
         json.dump({"judges": judges}, file)
 
@@ -169,9 +195,20 @@ def check_score_after_large_reply():
     expect(run(lambda ballot: [with_length(reply(ballot).ljust(sizes.pop() if sizes else 0))]), "7")
 
 
-threading.Thread(target=Server(("127.0.0.1", PORT), Handler).serve_forever, daemon=True).start()
+def check_no_length_over_https():
+    def cut_off(ballot):
+        return [with_no_length(reply(ballot, score=7.5).removesuffix(b".5}"))]
+
+    expect(run(lambda ballot: [with_no_length(reply(ballot))], "2s", scheme="https"), "7")
+    expect(run(cut_off, "2s", scheme="https"), INVALID)
+
+
+for server_class, port in [(Server, PORTS["http"]), (TlsServer, PORTS["https"])]:
+    server = server_class(("127.0.0.1", port), Handler)
+    threading.Thread(target=server.serve_forever, daemon=True).start()
 
 check_large_reply_before_the_deadline()
 for_each(check_costly_reply, COSTLY)
 for_each(check_size, FRAMINGS, [LIMIT, LIMIT + 1, 100_000], [200, 202, 503])
 check_score_after_large_reply()
+check_no_length_over_https()
