@@ -36,7 +36,7 @@ class Handler(socketserver.StreamRequestHandler):
 
 class Server(socketserver.ThreadingTCPServer):
     allow_reuse_address = daemon_threads = True
-    request_queue_size = 128
+    request_queue_size = 2048
 
 
 class TlsServer(Server):
@@ -180,14 +180,14 @@ def check_costly_reply(kind):
     assert result.cpu_seconds < 0.05 * len(requests), (kind, len(requests), result)
 
 
-def check_size(frame, size, status):
-    result = run(lambda ballot: [frame(reply(ballot).ljust(size), status)])
+def check_size(scheme, frame, size, status):
+    result = run(lambda ballot: [frame(reply(ballot).ljust(size), status)], scheme=scheme)
     said = {
         200: "7" if size <= LIMIT else INVALID,
         202: "no score (still deciding)",
         503: "no score (answered with status 503)",
     }
-    expect(result, said[status], (frame, size, status))
+    expect(result, said[status], (scheme, frame, size, status))
 
 
 def check_score_after_large_reply():
@@ -203,12 +203,37 @@ def check_no_length_over_https():
     expect(run(cut_off, "2s", scheme="https"), INVALID)
 
 
+def check_every_cut(scheme, frame):
+    """Judge N's first response has 7, and lacks its last N bytes. The next is whole, and has 8."""
+
+    def device(missing):
+        asked = itertools.count()
+
+        def answer(ballot):
+            if next(asked) > 0:
+                return [with_length(reply(ballot, f"j{missing}", 8))]
+
+            response = frame(reply(ballot, f"j{missing}", 7) + b" ")
+            assert len(response) < len(panel)
+            return [response[: max(len(response) - missing, 0)]]
+
+        return answer
+
+    # Only a stated length or a last chunk can show that the closing space is missing.
+    spare = 1 if frame is with_no_length else 0
+    panel = {f"j{missing}": device(missing) for missing in range(220)}
+    result = run_panel(panel, "40s", scheme)
+    expected = [f"  j{missing}: {7 if missing <= spare else 8}" for missing in range(len(panel))]
+    assert result.lines[2:] == expected, (scheme, frame, set(result.lines) - set(expected))
+
+
 for server_class, port in [(Server, PORTS["http"]), (TlsServer, PORTS["https"])]:
     server = server_class(("127.0.0.1", port), Handler)
     threading.Thread(target=server.serve_forever, daemon=True).start()
 
 check_large_reply_before_the_deadline()
+for_each(check_every_cut, PORTS, FRAMINGS)
 for_each(check_costly_reply, COSTLY)
-for_each(check_size, FRAMINGS, [LIMIT, LIMIT + 1, 100_000], [200, 202, 503])
+for_each(check_size, PORTS, FRAMINGS, [LIMIT, LIMIT + 1, 100_000], [200, 202, 503])
 check_score_after_large_reply()
 check_no_length_over_https()
