@@ -32,7 +32,7 @@
     with no request between.
 12. A score that's given by hand counts in the first round for the judge that it names, and for no
     one else. That judge's device isn't asked or waited for in that round.
-13. A reply whose body is over 65,536 bytes never counts.
+13. A reply whose body is over 65,536 bytes, or that's cut short, never counts.
 
 ## Other rules
 - A judge with no score is reported with the latest problem. A request that goes unanswered until

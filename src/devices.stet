@@ -32,6 +32,7 @@ pub Devices is Judges {
       effect: :repeatable,
       timeout: forever,
       max_body: max_reply_bytes,
+      allow_close_delimited: true,  // A reply is a JSON object, so it can't be decoded if it's cut.
     }
 
     sent = web.Client { site, network: web.Network { connect_timeout } }.send("/", request)
