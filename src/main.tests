@@ -183,6 +183,19 @@ test "a device that comes back before the deadline is counted" {
   })
 }
 
+test "a device that loses its requests until late in the round is asked again" {
+  (deadline, back_at): (Duration, Duration) = each((30s, 23s), (2s, 900ms))
+  with_panel(() => {
+    enter_scores("first", "6 7 7.5 8 7")
+    Peers.delays_ms["ed"] = 3_600_000
+    process = start_command("panel.json dive-7 --deadline {deadline} --max-spread 1.5")
+    wait(back_at)
+    Peers.delays_ms["ed"] = 0
+    expect process.wait_for_exit(deadline) == 0
+    expect process.stdout().lines()[0] == "dive-7: 7.167"
+  })
+}
+
 test "a score that's entered shortly before the deadline counts, on a device that answers 202" {
   entered = each(2850ms, 2900ms)
   with_panel(() => {
