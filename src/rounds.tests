@@ -230,6 +230,57 @@ test "until the last half second, a request follows an answer or a doubling wait
   }
 }
 
+// Until `back_at`, the device is not ready after each of `delays` in turn, and loses any other
+// request. From then on it answers each new one with its score, after `lag`.
+shared type ReturningJudge {
+  delays: List<Steps?>,
+  back_at: MonotonicTime,
+  lag: Duration = 0s,
+  asked_at: List<MonotonicTime> = [],
+}
+
+ReturningJudge is Judges {
+  fn ask(edit self, judge: Str, ballot: Ballot, _scale: Scale, _refused: Score?) -> Judges.ask {
+    now = Clock.monotonic()
+    @asked_at.push(now)
+    if now >= @back_at {
+      Sim.delay(@lag.ms())
+      return :replied(Reply { ballot, judge, score: 7 })
+    }
+
+    steps = if @delays.is_empty() { none } else { @delays.remove(0) }
+    Sim.delay(steps.map(count => count * 50) else 86_400_000)
+    :no_score(:not_ready)
+  }
+}
+
+type LongRoundMs = Int where 21 <= it <= 100_000
+
+test "a device that's back a second before the deadline counts, whatever it did until then" (
+  delays: List<Steps?>,
+  allowed_ms: LongRoundMs,
+  lag_ms: LagMs,
+) {
+  sim.set_max_delay(0ms)
+  deadline = Clock.monotonic() + allowed_ms * 1ms
+  with Judges = ReturningJudge { delays, back_at: deadline - 1s, lag: lag_ms * 1ms } {
+    expect gather(["ann"], review, Scale {}, deadline)[0].mark == :scored(7)
+  }
+}
+
+test "a silent device is asked just once in the last second" (allowed_ms: LongRoundMs) {
+  sim.set_max_delay(0ms)
+
+  // The fixed ones put a doubling wait's end in each part of that second.
+  for allowed in [allowed_ms * 1ms, 3050ms, 3300ms, 3550ms, 3800ms, 4075ms] {
+    deadline = Clock.monotonic() + allowed
+    with Judges = ReturningJudge { delays: [], back_at: deadline } {
+      expect gather(["ann"], review, Scale {}, deadline)[0].mark == :missing(:no_answer)
+      expect Judges.asked_at.count(time => time >= deadline - 1s) == 1
+    }
+  }
+}
+
 test "a score counts just before the deadline, and not at it or after it" {
   expect play([[:slow(1999, 7)], [:slow(2000, 8)], [:slow(2001, 9)]], 2s)
     == ([:scored(7), :missing(:no_answer), :missing(:no_answer)], 2s)
