@@ -33,12 +33,14 @@
 12. A score that's given by hand counts in the first round for the judge that it names, and for no
     one else. That judge's device isn't asked or waited for in that round.
 13. A reply whose body is over 65,536 bytes, or that's cut short, never counts.
+14. In either round, a device's score counts if, from one second before the deadline, it answers
+    each new request with it within 20 ms. That costs a silent device at most one more request.
 
 ## Other rules
-- A judge with no score is reported with the latest problem. A request that goes unanswered until
-  the next one is due counts as a problem.
+- A judge with no score is reported with the latest problem. A request counts as a problem once it
+  has gone unanswered for its whole wait of 3 s, 6 s and so on, even if another was sent sooner.
 - A device that always needs over 2 s to accept a connection isn't reached.
-- Each open request has a connection, so a silent judge has four by the end of a 30 s round. A panel
+- Each open request has a connection, so a silent judge has five by the end of a 30 s round. A panel
   of hundreds needs a limit on open files that allows for that.
 - Scores that are unread at the deadline are late, even if the command was suspended, as by Ctrl-Z.
 - A round ends early only when every judge has scored.

@@ -16,6 +16,9 @@ const brief_pause = 20ms
 // died. It stays open meanwhile. The wait doubles each time, so that few are ever open at once.
 const first_patience = 3s
 
+// A device that's back this long before the deadline has to be asked, however long that wait is.
+const final_stretch = 1s
+
 pub port Judges {
   // `refused` is the judge's latest score in this round that was off the scale.
   ask(judge: Str, ballot: Ballot, scale: Scale, refused: Score?) within forever
@@ -43,6 +46,10 @@ data Heard { answer: Judges.ask, read_at: MonotonicTime }
 
 // What was learned of a judge, and when.
 data Finding { mark: Mark, at: MonotonicTime }
+
+// A request that's still unanswered is followed by another: after a pause once it's `overdue`, and
+// at `last_chance` if that's sooner.
+data Cues { overdue: MonotonicTime, last_chance: MonotonicTime }
 
 // The waits between one judge's requests in one round.
 type Pace { pauses: backoff.Backoff, patience: Duration = first_patience }
@@ -263,11 +270,15 @@ fn ask_until_scored(
     now = read_clock()
     if now >= deadline { return found }
 
-    overdue = pace.overdue_at(now)
+    cues = Cues { overdue: pace.overdue_at(now), last_chance: last_chance_after(now, deadline) }
     (later, heard) = tasks.all(
-      () => follow_up(judge, ballot, scale, overdue, deadline, edit pace),
-      () => request(judge, ballot, scale, overdue, deadline),
+      () => follow_up(judge, ballot, scale, cues, deadline, edit pace),
+      () => request(judge, ballot, scale, cues, deadline),
     )
+
+    if cues.overdue < deadline and cues.overdue <= heard.read_at {
+      found = prevailing(found, Finding { mark: :missing(:no_answer), at: cues.overdue })
+    }
 
     if later is some(finding) { found = prevailing(found, finding) }
 
@@ -283,30 +294,24 @@ fn ask_until_scored(
   }
 }
 
-// Runs beside `follow_up`, and cancels it unless the request ends overdue and with no score.
-fn request(
-  judge: Str,
-  ballot: Ballot,
-  scale: Scale,
-  overdue: MonotonicTime,
-  deadline: MonotonicTime,
-) -> Heard {
+// Runs beside `follow_up`, and cancels it, unless that has taken over and the request has no score.
+fn request(judge: Str, ballot: Ballot, scale: Scale, cues: Cues, deadline: MonotonicTime) -> Heard {
   claim before listen(_, _, _, time) { last read_clock returned now and time == deadline - now }
 
   heard = listen(judge, ballot, scale, deadline - read_clock())
   mark = heard.mark(judge, ballot, scale)
   if mark is :missing(:rejected(:off_scale(score))) { Refusals.note(score) }
-  if heard.read_at < overdue or mark is :scored(_) { tasks.cancel_siblings() }
+  if heard.read_at < cues.follow_up_at() or mark is :scored(_) { tasks.cancel_siblings() }
   heard
 }
 
-// Runs beside `request`, takes over the asking once that's overdue, and cancels it on getting a
+// Runs beside `request`, takes over the asking if that goes unanswered, and cancels it on getting a
 // score. Returns none if it wasn't needed.
 fn follow_up(
   judge: Str,
   ballot: Ballot,
   scale: Scale,
-  overdue: MonotonicTime,
+  cues: Cues,
   deadline: MonotonicTime,
   edit pace: Pace,
 ) -> Finding? {
@@ -333,19 +338,26 @@ fn follow_up(
   claim if succeeds { pauses_allowed() + 2 >= 0 }
   claim listen.calls.size == Pace.overdue_at.calls.size
 
-  if overdue >= deadline { return none }
+  if cues.follow_up_at() >= deadline { return none }
 
   found = {
-    pause_until(overdue)
+    pause_until(cues.follow_up_at())
     pace.patience = pace.patience * 2
-    pause_until(pace.next_request(read_clock(), deadline))
+    pause_until(min(pace.next_request(read_clock(), deadline), cues.last_chance))
     ask_until_scored(judge, ballot, scale, deadline, edit pace)
   } catch Interrupted(_) {
     return none  // An earlier request canceled this, or else the caller is interrupted too.
   }
 
   if found.mark is :scored(_) { tasks.cancel_siblings() }
-  prevailing(Finding { mark: :missing(:no_answer), at: overdue }, found)
+  found
+}
+
+fn Cues.follow_up_at(self) -> MonotonicTime { min(@overdue, @last_chance) }
+
+// A request from before the final stretch may have been lost, so another goes halfway through that.
+fn last_chance_after(now: MonotonicTime, deadline: MonotonicTime) -> MonotonicTime {
+  if now < deadline - final_stretch { deadline - final_stretch / 2 } else { deadline }
 }
 
 // When a request that starts now will be overdue. Claims count the requests by these calls.

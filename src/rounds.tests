@@ -50,7 +50,7 @@ test "a request that's never answered is followed by another" {
 }
 
 test "a request that's overdue is reported as unanswered, until it brings a problem of its own" {
-  expect play([[:down, :silent]], 5s).0 == [:missing(:no_answer)]
+  expect play([[:down, :silent]], each(3400ms, 5s)).0 == [:missing(:no_answer)]
   with Judges = ErraticJudge { turns: List.filled(2, Turn { steps: 64, says: :not_ready }) } {
     expect gather(["ann"], review, Scale {}, Clock.monotonic() + 6s)[0].mark == :missing(:not_ready)
   }
