@@ -340,6 +340,31 @@ test "a refusal goes to its own judge, and isn't carried into the review" {
   })
 }
 
+// Ed's first request gets 65 after 10 s. He leaves the others open, unless one tells him of that.
+shared type LateSlipDevices { has_asked_ed: Bool = false }
+
+LateSlipDevices is Peers {
+  fn respond(edit self, request: PeerRequest) -> FakeResponse {
+    seat = names.find(request.peer) else panic("only the panel is asked")
+    whole = reply(request.body, request.peer, ["6", "7", "7.5", "8", "6.5"][seat])
+    if request.peer != "ed" or request.body.contains(`"refused":65`) { return whole }
+
+    delay_ms = if replace(edit @has_asked_ed, true) { 3_600_000 } else { 10_000 }
+    FakeResponse { ..reply(request.body, "ed", "65"), delay_ms }
+  }
+}
+
+test "a judge hears of a slip that answers an old request, and corrects it" {
+  with Peers = LateSlipDevices {} {
+    panel = panel_file(names.map(name => (name, peer_address(name))))
+    scenarios.run(main, autostart: false, files: [("panel.json", panel)], () => {
+      process = start_command("panel.json dive-7 --deadline 20s --max-spread 1.5 --max-score 10")
+      wait(10_600ms)
+      expect process.stdout().starts_with("dive-7: 7\n")
+    })
+  }
+}
+
 test "the maximum has to be a multiple of the step" {
   with_panel(() => {
     expect_unreachable_panel(names, "--max-score 10 --step {each("0.3", "20")}", 2, "--step")
