@@ -129,7 +129,7 @@ test "a score that's entered at least 0.1 s before the deadline counts" (
 // What a device does with one request. Steps of 50 ms bring ties, with each other and the deadline.
 data Turn { steps: Steps, says: Says }
 type Steps = Int where 0 <= it <= 300
-type Says = score | not_ready | not_ready_at_once | first_round_score | off_scale
+type Says = score | not_ready | not_ready_at_once | first_round_score | off_scale | same_slip
 
 const out_of_ten = Scale { max_score: 10 }
 
@@ -142,7 +142,8 @@ data Request {
   slip: Score?,  // the score in its answer, if that's off the scale
 }
 
-// Takes the turns in order, and after them is never ready. Each request gets a different score.
+// Takes the turns in order, and after them is never ready. Each request gets a different score,
+// unless it's the `same_slip`.
 shared type ErraticJudge { turns: List<Turn>, requests: List<Request> = [] }
 
 ErraticJudge is Judges {
@@ -150,13 +151,14 @@ ErraticJudge is Judges {
     turn = @turns.get(@requests.size) else Turn { steps: 0, says: :not_ready }
     ms = if turn.says is :not_ready_at_once { 0 } else { turn.steps * 50 }
     score: Score = scoring.Points.units(@requests.size)
+    slip: Score = if turn.says is :same_slip { 11 } else { score + 65 }
     sent = Clock.monotonic()
     @requests.push(Request {
       sent,
       refused,
       due: sent + ms * 1ms,
       score: if turn.says is :score { score } else { none },
-      slip: if turn.says is :off_scale { score + 65 } else { none },
+      slip: if turn.says is :off_scale | :same_slip { slip } else { none },
     })
 
     Sim.delay(ms)
@@ -164,7 +166,7 @@ ErraticJudge is Judges {
       :score => :replied(Reply { ballot, judge, score })
       :first_round_score =>
         :replied(Reply { ballot: Ballot { ..ballot, round: :first }, judge, score })
-      :off_scale => :replied(Reply { ballot, judge, score: score + 65 })
+      :off_scale | :same_slip => :replied(Reply { ballot, judge, score: slip })
       :not_ready | :not_ready_at_once => :no_score(:not_ready)
     }
   }
@@ -205,6 +207,26 @@ test "a request has the latest off-scale score that was read, whichever request 
         some(score) => expect latest.any(slip => slip.slip == score)
         none => expect last_read is none
       }
+    }
+  }
+}
+
+test "a judge is told of an off-scale score within half a second, whichever request it answers" (
+  turns: List<Turn>,
+  allowed: Steps,
+) {
+  sim.set_max_delay(0ms)
+  with Judges = ErraticJudge { turns } {
+    _ = gather(["ann"], review, out_of_ten, Clock.monotonic() + allowed * 200ms)
+    for slipped in Judges.requests {
+      limit = slipped.due + 500ms
+      if slipped.slip is none or Clock.monotonic() <= limit { continue }
+
+      latest = Judges.requests.last_where(request => request.sent <= slipped.due)
+        else panic("the slip answers a request")
+      expect latest.refused == slipped.slip or Judges.requests.any(request => {
+        slipped.due <= request.sent <= limit and request.refused is not none
+      })
     }
   }
 }
