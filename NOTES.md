@@ -35,6 +35,9 @@
 13. A reply whose body is over 65,536 bytes, or that's cut short, never counts.
 14. In either round, a device's score counts if, from one second before the deadline, it answers
     each new request with it within 20 ms. That costs a silent device at most one more request.
+15. An off-scale score, whichever request it answers, brings a request with `refused` within half a
+    second, unless the deadline or a score that counts comes first, or that judge's latest request
+    already carried that same score.
 
 ## Other rules
 - A judge with no score is reported with the latest problem. A request counts as a problem once it
@@ -55,8 +58,9 @@
 - Only a reply that would otherwise count is off the scale. One that's for another ballot, is under
   another name, or has a score that's negative or has over three decimal places is reported as that,
   and is never sent back as `refused`.
-- The latest off-scale score is the last to be read, whichever request it answers. An answer to an
-  overdue request doesn't bring the next request forward, even if it's off the scale.
+- The latest off-scale score is the last to be read, whichever request it answers. No other kind of
+  answer to an overdue request brings the next request forward. One that's brought forward still
+  follows a pause, and doesn't double the wait for an answer.
 - An average that falls halfway between two thousandths is rounded up.
 - A reply's name has to match the panel's exactly. Nothing else shows who sent it, so the panel's
   URLs have to be trusted. They may be https.

@@ -7,6 +7,9 @@ import ./scoring { Scale, Score }
 const first_pause = 100ms
 const longest_pause = 500ms
 
+// A device has to hear of a refused score within half a second, and the request takes some of that.
+const longest_pause_before_refusal = 400ms
+
 // A score that's entered this long before the deadline has to count, so from then on pauses are
 // brief. That leaves time for a request that just misses it, a pause and one more, at 20 ms each.
 const last_call = 100ms
@@ -47,8 +50,8 @@ data Heard { answer: Judges.ask, read_at: MonotonicTime }
 // What was learned of a judge, and when.
 data Finding { mark: Mark, at: MonotonicTime }
 
-// A request that's still unanswered is followed by another: after a pause once it's `overdue`, and
-// at `last_chance` if that's sooner.
+// A request that's still unanswered is followed by another: after a pause once it's `overdue` or
+// there's a new refusal to tell of, and at `last_chance` if that's sooner.
 data Cues { overdue: MonotonicTime, last_chance: MonotonicTime }
 
 // The waits between one judge's requests in one round.
@@ -56,13 +59,35 @@ type Pace { pauses: backoff.Backoff, patience: Duration = first_patience }
 
 // One judge's requests in one round share this, since an overdue one may bring a score that's off
 // the scale while another task is doing the asking.
-shared port Refusals = Refused { note, latest }
+shared port Refusals = Refused { note, tell, is_untold, change_count, wake_key }
 
-type Refused { score: Score? = none }
+type Refused {
+  score: Score? = none,
+  changes: Int = 0,
+  changes_told: Int = 0,
+  changed: tasks.Notify,
+}
 
-fn Refused.note(edit self, score: Score) { @score = score }
+fn Refused.note(edit self, score: Score) {
+  if @score == score { return }
 
-fn Refused.latest(self) -> Score? { @score }
+  @score = score
+  @changes += 1
+  @changed.wake_all()
+}
+
+// Returns the score for a request to carry.
+fn Refused.tell(edit self) -> Score? {
+  @changes_told = @changes
+  @score
+}
+
+// Whether a score has been refused that the latest request didn't carry.
+fn Refused.is_untold(self) -> Bool { @changes > @changes_told }
+
+fn Refused.change_count(self) -> Int { @changes }
+
+fn Refused.wake_key(self) -> tasks.Notify { @changed }
 
 // The score in what was heard, if that's a reply which was read before the deadline, is signed by
 // this judge, and is on this ballot and the scale.
@@ -210,7 +235,7 @@ pub fn gather(
       pauses: backoff.Backoff.new(first_delay: first_pause, max_delay: longest_pause),
     }
 
-    with Refusals = Refused {} {
+    with Refusals = Refused { changed: tasks.Notify.new() } {
       Entry { judge, mark: ask_until_scored(judge, ballot, scale, deadline, edit pace).mark }
     }
   })
@@ -298,10 +323,13 @@ fn ask_until_scored(
 fn request(judge: Str, ballot: Ballot, scale: Scale, cues: Cues, deadline: MonotonicTime) -> Heard {
   claim before listen(_, _, _, time) { last read_clock returned now and time == deadline - now }
 
+  changes = Refusals.change_count()
   heard = listen(judge, ballot, scale, deadline - read_clock())
+  is_followed_up = heard.read_at >= cues.follow_up_at() or Refusals.change_count() > changes
+
   mark = heard.mark(judge, ballot, scale)
   if mark is :missing(:rejected(:off_scale(score))) { Refusals.note(score) }
-  if heard.read_at < cues.follow_up_at() or mark is :scored(_) { tasks.cancel_siblings() }
+  if not is_followed_up or mark is :scored(_) { tasks.cancel_siblings() }
   heard
 }
 
@@ -338,12 +366,11 @@ fn follow_up(
   claim if succeeds { pauses_allowed() + 2 >= 0 }
   claim listen.calls.size == Pace.overdue_at.calls.size
 
-  if cues.follow_up_at() >= deadline { return none }
-
   found = {
-    pause_until(cues.follow_up_at())
-    pace.patience = pace.patience * 2
-    pause_until(min(pace.next_request(read_clock(), deadline), cues.last_chance))
+    pause_until_refusal(cues.follow_up_at())
+    now = read_clock()
+    if now >= cues.overdue { pace.patience = pace.patience * 2 }
+    pause_until(min(pace.next_request(now, deadline), cues.last_chance))
     ask_until_scored(judge, ballot, scale, deadline, edit pace)
   } catch Interrupted(_) {
     return none  // An earlier request canceled this, or else the caller is interrupted too.
@@ -366,7 +393,8 @@ fn Pace.overdue_at(self, now: MonotonicTime) -> MonotonicTime { now + @patience 
 // When a pause that starts now should end.
 fn Pace.next_request(edit self, now: MonotonicTime, deadline: MonotonicTime) -> MonotonicTime {
   latest = min(max(deadline - last_call, now + brief_pause), deadline)
-  min(now + @pauses.next_delay(), latest)
+  longest = if Refusals.is_untold() { longest_pause_before_refusal } else { longest_pause }
+  min(now + min(@pauses.next_delay(), longest), latest)
 }
 
 // The first score is final, and until there is one the latest problem stands.
@@ -396,8 +424,20 @@ fn listen(judge: Str, ballot: Ballot, scale: Scale, time: Duration) -> Heard {
   claim before read_clock { Judges.ask returned _ }
   claim last read_clock returned now and result.read_at == now
 
-  answer = tasks.limit_waits(time, () => Judges.ask(judge, ballot, scale, Refusals.latest()))
+  answer = tasks.limit_waits(time, () => Judges.ask(judge, ballot, scale, Refusals.tell()))
   Heard { answer, read_at: read_clock() }
+}
+
+// Pauses until `end`, or until there's a refusal that the judge hasn't been told of.
+fn pause_until_refusal(end: MonotonicTime) {
+  tasks.cancel_when(
+    () => pause_until(end),
+    () => {
+      while not Refusals.is_untold() and Refusals.wake_key().wait() is :woke {}
+    },
+  ) catch Interrupted(_) {
+    if tasks.is_canceled() { fail Interrupted {} }
+  }
 }
 
 fn pause_until(end: MonotonicTime) {

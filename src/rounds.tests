@@ -231,7 +231,7 @@ test "a judge is told of an off-scale score within half a second, whichever requ
   }
 }
 
-test "until the last half second, a request follows an answer or a doubling wait, and a pause" (
+test "until the last half second, a pause follows an answer, a new slip or a doubling wait" (
   turns: List<Turn>,
   allowed: Steps,
 ) {
@@ -241,12 +241,19 @@ test "until the last half second, a request follows an answer or a doubling wait
     _ = gather(["ann"], review, out_of_ten, deadline)
     var wait = 3s, longest = 100ms
     for at, request in Judges.requests {
-      pause_start = min(request.due, request.sent + wait)
+      slips = Judges.requests[..at].filter(earlier => earlier.slip is not none)
+
+      // Of two slips that are due just as a request is sent, one can't tell which came after it.
+      if slips.count(slip => slip.due == request.sent) > 1 { break }
+
+      news = slips.filter(slip => slip.due >= request.sent and slip.slip != request.refused)
+      waited_until = min(request.due, request.sent + wait)
+      pause_start = min(waited_until, news.map(slip => slip.due).min() else waited_until)
       next = Judges.requests.get(at + 1)?.sent
       expect (next else Clock.monotonic()) <= pause_start + longest
       if next is some(sent) and sent < deadline - 500ms { expect sent >= pause_start + longest / 2 }
 
-      if request.due >= request.sent + wait { wait = wait * 2 }
+      if pause_start == request.sent + wait { wait = wait * 2 }
       longest = min(longest * 2, 500ms)
     }
   }
@@ -382,10 +389,19 @@ test "a judge is told of their own latest off-scale score, for the rest of the r
 }
 
 test "a judge is told of an off-scale score that answers an overdue request" {
-  expect play([[:slow(4000, 65), :slow(2000, 6.4), :slow(1000, 6.5)]], 30s, diving).0
+  expect play([[:slow(4000, 65), :slow(2000, 6.4), :silent, :slow(1000, 6.5)]], 30s, diving).0
     == [:scored(6.5)]
   expect play([[:slow(4000, 65), :silent, :score(6.5)]], 30s, diving).0 == [:scored(6.5)]
-  expect refusals_sent_to("judge 0") == [none, none, 6.4, none, none, 65]
+  expect refusals_sent_to("judge 0") == [none, none, 65, 6.4, none, none, 65]
+}
+
+test "a request that tells of a slip is repeated like any other, and closes no earlier one" {
+  scripts: [List<Move>] = [
+    [:slow(10_000, 65), :silent, :silent, :not_ready, :not_ready, :score(6.5)],
+    [:slow(10_000, 65), :silent, :slow(3000, 7), :silent],
+  ]
+  (marks, took) = play(scripts, 20s, diving)
+  expect marks == [:scored(6.5), :scored(7)] and took < 13s
 }
 
 test "an interrupted round ends at once, and gives no entries" {
