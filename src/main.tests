@@ -16,9 +16,11 @@ with scenarios
 const names = ["ann", "bo", "cy", "di", "ed"]
 const seven = ["ann", "bo", "cy", "di", "ed", "flo", "gus"]
 
-// `scores` has each judge's score by round. A judge who has none there is still deciding.
+// `scores` has each judge's score by round. A judge who has none there is still deciding. Ed's
+// first requests get `eds_slips` instead, one each and at once.
 shared type FakeDevices {
   scores: Map<(Text, Text), Text> = Map(),
+  eds_slips: List<Text> = [],
   delays_ms: Map<Text, Int> = Map(),
   runs: Set<Text> = Set(),
   bodies: List<(Text, Text)> = [],              // each request, after its judge's name
@@ -30,6 +32,10 @@ FakeDevices is Peers {
     @runs.add(request.text_at("run"))
     @bodies.push((request.peer, request.body))
     @asked_at[(request.peer, request.text_at("round"))] = request.at
+    if request.peer == "ed" and not @eds_slips.is_empty() {
+      return reply(request.body, "ed", @eds_slips.remove(0))
+    }
+
     score = @scores.get((request.peer, request.text_at("round")))
       else return FakeResponse { status: 202 }
     delay_ms = @delays_ms.get(request.peer) else 0
@@ -363,6 +369,35 @@ test "a judge hears of a slip that answers an old request, and corrects it" {
       expect process.stdout().starts_with("dive-7: 7\n")
     })
   }
+}
+
+test "a judge's latest slip is reported after a later problem" {
+  with_panel(() => {
+    enter_scores("first", "6 7 7.5 8")
+    Peers.eds_slips = ["65"]
+    expect run_command("{dive} --max-score 10").stdout.lines().last()
+      == "  ed: no score (still deciding; earlier sent 65, which is off the scale)"
+
+    enter_scores("first", "6 7 7.5 8 7")
+    Peers.eds_slips = ["65", "75"]
+    Peers.delays_ms["ed"] = 3_600_000
+    lines = run_command("{dive} --max-score 10").stdout.lines().map(line => Text(line))
+    expect lines[0] == "dive-7: 7.25"
+    expect lines.last()
+      == "  ed: no score (didn't answer in time; earlier sent 75, which is off the scale)"
+  })
+}
+
+test "a first-round slip is in the review's notice, and not in its result" {
+  with_panel(() => {
+    for round in ["first", "review"] { enter_scores(round, "6 7 7.5 8") }
+    Peers.eds_slips = ["65"]
+    result = run_command("panel.json dive-7 --deadline 5s --max-spread 0.4 --max-score 10")
+    expect result.stderr.lines().last()
+      == "  ed: no score (still deciding; earlier sent 65, which is off the scale)"
+    expect result.exit_code == 3 and result.stdout.contains("Average 7.25,")
+    expect result.stdout.lines().last() == "  ed: no score (still deciding)"
+  })
 }
 
 test "the maximum has to be a multiple of the step" {
