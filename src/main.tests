@@ -613,6 +613,7 @@ shared type CardDevices {
   rules: model.Rules,
   hand_seats: List<Int>,
   opened: Map<Text, Moment> = Map(),
+  slips_sent: Map<(Text, Int), Int> = Map(),  // by round and seat
 }
 
 CardDevices is Peers {
@@ -629,6 +630,12 @@ CardDevices is Peers {
     opened = @opened.get_or_insert(round, request.at)
     left_ms = card.entered_ms(@contest.seconds) - (request.at - opened).ms()
     if left_ms <= 0 { return reply(request.body, name, score) }
+
+    edit slips_sent = @slips_sent.get_or_insert((round, seat), 0)
+    if @rules.has_scale() and slips_sent < card.slip_count {
+      slips_sent += 1
+      return reply(request.body, name, model.written(model.early_slips[slips_sent - 1]))
+    }
 
     other_round = request.body.replace(round, if round == "first" { "review" } else { "first" })
     match card.habit {

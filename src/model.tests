@@ -12,8 +12,9 @@ pub table Habit | reason: Str {
   slips         | "still deciding"  // but where there's a scale, it sends `slip`
 }
 
-// This is off every scale below.
+// These are off every scale below.
 pub const slip = 65_001
+pub const early_slips = [95_001, 75_001]
 
 // When a judge enters their score. Most are in time, so that most rounds have a result.
 pub type Timing = at_once | soon | halfway | just_in_time | just_late | not_at_all
@@ -23,7 +24,11 @@ pub type Mark = whole(Points) | exact(Points, Thousandths) | near_largest(Thousa
 type Points = Int where 0 <= it <= 10
 type Thousandths = Int where 0 <= it <= 999
 
-pub data Card { mark: Mark, timing: Timing, habit: Habit }
+// Where there's a scale, a device sends the first `slip_count` of `early_slips`, one for each
+// request, before it takes up its habit.
+type SlipCount = Int where 0 <= it <= 2
+
+pub data Card { mark: Mark, timing: Timing, habit: Habit, slip_count: SlipCount }
 pub data Judge { first: Card, review: Card }
 
 // The limits that matter most are at a round's spread, or a thousandth below it.
@@ -91,20 +96,28 @@ pub fn Card.entered_ms(self, seconds: Int) -> Int {
 pub fn Rules.has_scale(self) -> Bool { @max_score is not none or @step is not none }
 
 // Returns why the card has no score in its round, or none if it counts.
-fn Card.problem(self, rules: Rules) -> Text? {
-  if @timing is :just_late | :not_at_all {
-    return if @habit is :slips and rules.has_scale() { off_scale(slip) } else { @habit.reason }
-  }
+fn Card.problem(self, rules: Rules, seconds: Int) -> Text? {
+  if @counts(rules) { return none }
+  if @is_in_time() { return off_scale(@mark.units()) }
+  if not rules.has_scale() { return @habit.reason }
+  if @habit is :slips { return off_scale(slip) }
+  if @slip_count == 0 { return @habit.reason }
 
-  score = @mark.units()
-  if rules.max_score is some(top) and score > top.units { return off_scale(score) }
-  if rules.step is some(step) and score % step.units != 0 { return off_scale(score) }
-  none
+  // A request that's held is only a problem after 3 s.
+  latest = off_scale(early_slips[@slip_count - 1])
+  if @habit is :holds and seconds <= 3 { latest } else { "{@habit.reason}; earlier {latest}" }
 }
 
 fn off_scale(score: Int) -> Text { "sent {written(score)}, which is off the scale" }
 
-fn Card.counts(self, rules: Rules) -> Bool { @problem(rules) is none }
+fn Card.is_in_time(self) -> Bool { @timing is not (:just_late | :not_at_all) }
+
+fn Card.counts(self, rules: Rules) -> Bool {
+  score = @mark.units()
+  if rules.max_score is some(top) and score > top.units { return false }
+  if rules.step is some(step) and score % step.units != 0 { return false }
+  @is_in_time()
+}
 
 pub fn Contest.judges(self) -> List<Judge> { (copy @core[..]) + @extra }
 
@@ -209,7 +222,7 @@ fn Contest.round(
   }
 
   for seat, card in cards {
-    said = if card.problem(rules) is some(why) {
+    said = if card.problem(rules, @seconds) is some(why) {
       "no score ({why})"
     } else {
       written(card.mark.units())
