@@ -45,6 +45,7 @@
 - A device that always needs over 2 s to accept a connection isn't reached.
 - Each open request has a connection, so a silent judge has five by the end of a 30 s round. A panel
   of hundreds needs a limit on open files that allows for that.
+- A slip that's read at the deadline or after isn't reported.
 - Scores that are unread at the deadline are late, even if the command was suspended, as by Ctrl-Z.
 - A round ends early only when every judge has scored.
 - A review opens once standard error has taken its notice.

@@ -1,7 +1,7 @@
 // What the head judge reads.
 import ./ballots { Round }
 import ./contest { Outcome, Terms }
-import ./rounds { Mark, Problem }
+import ./rounds { Entry, Problem }
 import ./scoring { Difficulty, Score, Summary }
 
 // Whether the text starts with this verdict: its average, the flag if it's too wide, and its points
@@ -84,7 +84,7 @@ fn details(outcome: Outcome, terms: Terms) -> Text {
   }
 
   for entry in outcome.entries {
-    text += "\n  {entry.judge}: {describe(entry.mark)}"
+    text += "\n  {entry.judge}: {describe(entry)}"
     if entry.is_by_hand { text += " (by hand)" }
   }
 
@@ -105,9 +105,11 @@ table title(round: Round) -> Str {
   :review => "Review"
 }
 
-fn describe(mark: Mark) -> Text {
-  match mark {
+fn describe(entry: Entry) -> Text {
+  match entry.mark {
     :scored(score) => points(score)
+    :missing(problem) if entry.slip is some(slip) and problem is not :rejected(:off_scale(_)) =>
+      "no score ({explain(problem)}; earlier {explain(:rejected(:off_scale(slip)))})"
     :missing(problem) => "no score ({explain(problem)})"
   }
 }

@@ -1,4 +1,4 @@
-import ./rounds { Entry }
+import ./rounds { Mark }
 
 const terms = Terms {
   panel: ["ann", "bo", "cy", "di", "ed"],

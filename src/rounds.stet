@@ -40,7 +40,8 @@ pub type Problem =
 // A missing score has the last problem that was seen before the deadline.
 pub type Mark = scored(Score) | missing(Problem)
 
-pub data Entry { judge: Text, mark: Mark, is_by_hand: Bool = false }
+// `slip` is the judge's latest score that was off the scale, and was read before the deadline.
+pub data Entry { judge: Text, mark: Mark, slip: Score? = none, is_by_hand: Bool = false }
 
 pub data Interrupted {}
 
@@ -59,7 +60,7 @@ type Pace { pauses: backoff.Backoff, patience: Duration = first_patience }
 
 // One judge's requests in one round share this, since an overdue one may bring a score that's off
 // the scale while another task is doing the asking.
-shared port Refusals = Refused { note, tell, is_untold, change_count, wake_key }
+shared port Refusals = Refused { note, latest, tell, is_untold, change_count, wake_key }
 
 type Refused {
   score: Score? = none,
@@ -75,6 +76,8 @@ fn Refused.note(edit self, score: Score) {
   @changes += 1
   @changed.wake_all()
 }
+
+fn Refused.latest(self) -> Score? { @score }
 
 // Returns the score for a request to carry.
 fn Refused.tell(edit self) -> Score? {
@@ -236,7 +239,8 @@ pub fn gather(
     }
 
     with Refusals = Refused { changed: tasks.Notify.new() } {
-      Entry { judge, mark: ask_until_scored(judge, ballot, scale, deadline, edit pace).mark }
+      found = ask_until_scored(judge, ballot, scale, deadline, edit pace)
+      Entry { judge, mark: found.mark, slip: Refusals.latest() }
     }
   })
 
@@ -328,7 +332,10 @@ fn request(judge: Str, ballot: Ballot, scale: Scale, cues: Cues, deadline: Monot
   is_followed_up = heard.read_at >= cues.follow_up_at() or Refusals.change_count() > changes
 
   mark = heard.mark(judge, ballot, scale)
-  if mark is :missing(:rejected(:off_scale(score))) { Refusals.note(score) }
+  if heard.read_at < deadline and mark is :missing(:rejected(:off_scale(score))) {
+    Refusals.note(score)
+  }
+
   if not is_followed_up or mark is :scored(_) { tasks.cancel_siblings() }
   heard
 }

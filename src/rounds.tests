@@ -211,6 +211,24 @@ test "a request has the latest off-scale score that was read, whichever request 
   }
 }
 
+test "a judge with no score has the latest slip that was read before the deadline" (
+  turns: List<Turn>,
+  allowed: Steps,
+) {
+  sim.set_max_delay(0ms)
+  deadline = Clock.monotonic() + allowed * 100ms
+  with Judges = ErraticJudge { turns } {
+    [entry] = gather(["ann"], review, out_of_ten, deadline) else panic("each judge has one entry")
+    if entry.mark is :scored(_) { return }
+
+    slips = Judges.requests.filter(request => request.slip is not none and request.due < deadline)
+    match slips.map(slip => slip.due).max() {
+      some(last) => expect slips.any(slip => slip.due == last and slip.slip == entry.slip)
+      none => expect entry.slip is none
+    }
+  }
+}
+
 test "a judge is told of an off-scale score within half a second, whichever request it answers" (
   turns: List<Turn>,
   allowed: Steps,
@@ -315,11 +333,11 @@ test "a score counts just before the deadline, and not at it or after it" {
     == ([:scored(7), :missing(:no_answer), :missing(:no_answer)], 2s)
 }
 
-test "a score that comes in time is late if the program is too busy to read it" {
+test "a score or a slip that comes in time is late if the program is too busy to read it" {
   sim.set_max_delay(0ms)
-  Judges.script("ann", :review, [:slow(1000, 7)])
+  Judges.script("ann", :review, [:slow(1000, each(7, 65))])
   (entries, _) = tasks.all(
-    () => gather(["ann"], review, Scale {}, Clock.monotonic() + 2s),
+    () => gather(["ann"], review, out_of_ten, Clock.monotonic() + 2s),
     () => {
       _ = tasks.sleep(500ms)
       Sim.block_core(2000)
