@@ -227,6 +227,7 @@ pub fn gather(
   // No pause is long enough to run past the deadline, and there's no other way to sleep.
   claim before pause_until(end) { end <= deadline }
   claim never uses tasks.Tasks.sleep except [pause_until, Judges.ask]
+  claim never uses tasks.Tasks.wait except [pause_until_refusal, Judges.ask]
   claim never uses Timer except [Judges.ask]
 
   entries = tasks.map(judges, judge => {
@@ -350,6 +351,8 @@ fn follow_up(
   deadline: MonotonicTime,
   edit pace: Pace,
 ) -> Finding? {
+  proved require cues.last_chance <= deadline
+
   claim has_first_score(result, judge, ballot, scale, deadline)
   claim if result is some(found) and found.mark is :scored(score) {
     scoring.is_on_scale(score, scale)
