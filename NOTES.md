@@ -1,11 +1,7 @@
 # Notes
 
 ## Open questions
-- **What should a review do about a judge whose score was given by hand?** The ticket doesn't mention
-  reviews. `--score` is typed before the first round, so it's a first-round score, which rule 4 and
-  SPEC.md keep out of a review. SPEC.md also has a review ask everyone, so that judge's device is
-  asked and waited for there. If it's still down, the review lasts until its deadline and goes
-  without that judge, which may leave too few scores. There's no way to enter a card for a review.
+None.
 
 ## Rules that must always hold
 1. A result is the average of one round's scores, less the `--drop` highest and as many of the
@@ -31,7 +27,8 @@
 11. No pause is long enough to run past the deadline, and pauses can't keep following one another
     with no request between.
 12. A score that's given by hand counts in the first round for the judge that it names, and for no
-    one else. That judge's device isn't asked or waited for in that round.
+    one else. That judge's device isn't asked or waited for in that round. There's no way to enter a
+    score for a review, which asks every device.
 13. A reply whose body is over 65,536 bytes, or that's cut short, never counts.
 14. In either round, a device's score counts if, from one second before the deadline, it answers
     each new request with it within 20 ms. That costs a silent device at most one more request.
@@ -44,7 +41,7 @@
   has gone unanswered for its whole wait of 3 s, 6 s and so on, even if another was sent sooner.
 - A device that always needs over 2 s to accept a connection isn't reached.
 - Each open request has a connection, so a silent judge has five by the end of a 30 s round. A panel
-  of hundreds needs a limit on open files that allows for that.
+  of hundreds needs a limit on open files that allows for that, and isn't refused if it has less.
 - A slip that's read at the deadline or after isn't reported.
 - Scores that are unread at the deadline are late, even if the command was suspended, as by Ctrl-Z.
 - A round ends early only when every judge has scored.

@@ -515,6 +515,65 @@ test "scores by hand count toward those that a round needs" {
   })
 }
 
+test "a judge who can't be reached is listed with that problem alone, over http or https" {
+  (scheme, options): (Str, Str) =
+    each(("http", "--deadline 1500ms --max-score 10"), ("https", "--deadline 500ms"))
+  with_panel(() => {
+    write_file("panel.json", panel_file(names.map(name => (name, "{scheme}://127.0.0.1:1/{name}"))))
+    stdout = """
+      dive-7: 7.25
+      First round: 4 of 5 judges scored. Dropped 6 and 8. Spread 0.5, limit 1.5.
+        ann: 6 (by hand)
+        bo: 7 (by hand)
+        cy: 7.5 (by hand)
+        di: 8 (by hand)
+        ed: no score (not sent, because the connection failed: connection refused)
+
+      """
+    scores = by_hand("ann=6 bo=7 cy=7.5 di=8")
+    expect run_command("panel.json dive-7 --max-spread 1.5 {options} {scores}")
+      == CommandResult { stdout }
+  })
+}
+
+test "a review asks every device, though the whole first round was by hand" {
+  with_panel(() => {
+    expect_unreachable_panel(names, by_hand("ann=1 bo=3 cy=5 di=7 ed=9"), 1, "Review: 0 of 5")
+  })
+}
+
+test "one remaining score brings no review and no warning" {
+  with_panel(() => {
+    stdout = """
+      dive-7: 5
+      First round: 5 of 5 judges scored. Dropped 0, 2, 9 and 10. Spread 0, limit 1.5.
+        ann: 0 (by hand)
+        bo: 2 (by hand)
+        cy: 5 (by hand)
+        di: 9 (by hand)
+        ed: 10 (by hand)
+
+      """
+    expect run_command("{dive} --drop 2 {by_hand("ann=0 bo=2 cy=5 di=9 ed=10")}")
+      == CommandResult { stdout }
+  })
+}
+
+test "a zero-width character makes a name another judge's" {
+  with_panel(() => {
+    write_unreachable_panel(["a", "a\u{200d}", "b"])
+    stdout = """
+      dive-7: 7
+      First round: 3 of 3 judges scored. Dropped 6 and 8. Spread 0, limit 1.5.
+        a: 6 (by hand)
+        a\u{200d}: 7 (by hand)
+        b: 8 (by hand)
+
+      """
+    expect run_command("{dive} {by_hand("a=6 a\u{200d}=7 b=8")}") == CommandResult { stdout }
+  })
+}
+
 test "a score by hand can bring a review, which asks that judge's device for a new one" {
   with_panel(() => {
     enter_scores("first", "1 7 7 9 7")
