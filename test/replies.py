@@ -227,6 +227,14 @@ def check_every_cut(scheme, frame):
     assert result.lines[2:] == expected, (scheme, frame, set(result.lines) - set(expected))
 
 
+def check_large_panel_of_largest_replies():
+    def device(judge):
+        return lambda ballot: [chunked(reply(ballot, judge).ljust(LIMIT))]
+
+    result = run_panel({f"j{seat}": device(f"j{seat}") for seat in range(500)}, "40s", "http")
+    assert result.lines[1].startswith("First round: 500 of 500"), result.lines[:2]
+
+
 for server_class, port in [(Server, PORTS["http"]), (TlsServer, PORTS["https"])]:
     server = server_class(("127.0.0.1", port), Handler)
     threading.Thread(target=server.serve_forever, daemon=True).start()
@@ -237,3 +245,4 @@ for_each(check_costly_reply, COSTLY)
 for_each(check_size, PORTS, FRAMINGS, [LIMIT, LIMIT + 1, 100_000], [200, 202, 503])
 check_score_after_large_reply()
 check_no_length_over_https()
+check_large_panel_of_largest_replies()
