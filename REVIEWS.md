@@ -1,5 +1,8 @@
 # Reviews
 
+All that's listed here has been dealt with. The two bugs and gaps 4, 5 and 8 are fixed, and the
+owner has settled the other gaps as built. README.md and NOTES.md give today's rules.
+
 ## 2027-01-06, at ab32020: no bug found
 
 Tried on the built program, with pretend devices on real sockets:

@@ -438,7 +438,8 @@ fn listen(judge: Str, ballot: Ballot, scale: Scale, time: Duration) -> Heard {
   Heard { answer, read_at: read_clock() }
 }
 
-// Pauses until `end`, or until there's a refusal that the judge hasn't been told of.
+// Pauses until `end`, or until there's a refusal that the judge hasn't been told of. Such a refusal
+// cancels just the pause, so this only fails if the caller is canceled.
 fn pause_until_refusal(end: MonotonicTime) {
   tasks.cancel_when(
     () => pause_until(end),
