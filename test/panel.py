@@ -164,7 +164,9 @@ expect(process, -signal.SIGINT, stderr_part="interrupted")
 began = time.monotonic()
 expect(start(["7/7"] * 4 + ["held/held"], "2s"), 0, "dive-7: 7\nFirst round: 4 of 5")
 assert 2 <= time.monotonic() - began < 10
-assert held.acquire(timeout=20)
+
+# That judge was asked at the start, and once more in the last second.
+assert all(held.acquire(timeout=20) for _ in range(2)) and not held.acquire(blocking=False)
 
 # A program that's suspended past the deadline doesn't count the late scores that it wakes to find.
 process = start(["held/held"] * 3, "2s")
