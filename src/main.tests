@@ -542,6 +542,80 @@ test "a review asks every device, though the whole first round was by hand" {
   })
 }
 
+test "a spread at the limit needs no review, and one a thousandth over it does" {
+  with_panel(() => {
+    write_unreachable_panel(names[..4])
+    stdout = """
+      dive-7: 7.001
+      First round: 4 of 4 judges scored. Dropped 0 and 10. Spread 0.001, limit 0.001.
+        ann: 0 (by hand)
+        bo: 7 (by hand)
+        cy: 7.001 (by hand)
+        di: 10 (by hand)
+
+      """
+    scores = by_hand("ann=0 bo=7 cy=7.001 di=10")
+    expect run_command("panel.json dive-7 --deadline 30s --max-spread 0.001 {scores}")
+      == CommandResult { stdout }
+
+    too_wide = by_hand("ann=0 bo=7 cy=7.5 di=8.501 ed=10")
+    expect_unreachable_panel(names, too_wide, 1, "Spread 1.501, limit 1.5")
+  })
+}
+
+test "with none dropped, the points come from the exact average of all the scores" {
+  with_judges(names[..3], () => {
+    stdout = """
+      dive-7: 7.167
+      Points: 215.00 at difficulty 10.
+      First round: 3 of 3 judges scored. Dropped none. Spread 0.5, limit 1.5.
+        ann: 7 (by hand)
+        bo: 7 (by hand)
+        cy: 7.5 (by hand)
+
+      """
+    expect run_command("{dive} --drop 0 --difficulty 10 {by_hand("ann=7 bo=7 cy=7.5")}")
+      == CommandResult { stdout }
+  })
+}
+
+test "the largest scores give an exact average and exact points" {
+  with_judges(names[..3], () => {
+    top = "9223372036854775.807"
+    stdout = """
+      dive-7: {top}
+      Points: 276701161105643274.21 at difficulty 10.
+      First round: 3 of 3 judges scored. Dropped none. Spread 0, limit 0.
+        ann: {top} (by hand)
+        bo: {top} (by hand)
+        cy: {top} (by hand)
+
+      """
+    rules = "--max-spread 0 --drop 0 --difficulty 10"
+    scores = by_hand("ann={top} bo={top} cy={top}")
+    expect run_command("panel.json dive-7 --deadline 30s {rules} {scores}")
+      == CommandResult { stdout }
+  })
+}
+
+test "a score by hand is read as the other options' numbers are" {
+  with_panel(() => {
+    stdout = """
+      dive-7: 8.833
+      First round: 5 of 5 judges scored. Dropped 0 and 10. Spread 2.5, limit 2.5.
+        ann: 10 (by hand)
+        bo: 7.5 (by hand)
+        cy: 10 (by hand)
+        di: 0 (by hand)
+        ed: 9 (by hand)
+
+      """
+    scores = by_hand("ann=1e1 bo=7.5000 cy=10 di=0 ed=9")
+    expect run_command("panel.json dive-7 --deadline 30s --max-spread 2.5 {diving} {scores}")
+      == CommandResult { stdout }
+  })
+}
+
 test "one remaining score brings no review and no warning" {
   with_panel(() => {
     stdout = """
@@ -937,6 +1011,7 @@ test "names that differ only in case or spacing are refused, and both are shown"
       2,
       `same name: "Émile" and "émile"`,
     )
+    expect_unreachable_panel(["Strauß", "bo", "cy", "STRAUSS", "ed"], "", 2, "same name")
     expect_unreachable_panel(["Emile", "Émile", "ann", "anna"], "", 1, "at least 4 scores")
   })
 }
@@ -1006,5 +1081,17 @@ test "a bad panel is refused" {
     expect_refusal(dive, "the url of cy")
     write_file("panel.json", panel_file([]))
     expect_refusal(dive, "the panel has only 0")
+  })
+}
+
+test "only the first mistake is reported, and the panel's come before those of --score" {
+  with_panel(() => {
+    expect_refusal("{dive} --step 0.5 --score ed=7.25 --score flo=7", "off the scale")
+
+    seats = names.map(name => (name, if name == "cy" { "ftp://desk" } else { peer_address(name) }))
+    write_file("panel.json", panel_file(seats))
+    expect_refusal("{dive} --score flo=7", "the url of cy")
+    expect_refusal("{dive} --min-scores 6", "needs 6 scores")
+    expect_unreachable_panel(["ann", "Ann"], "", 2, "same name")
   })
 }
