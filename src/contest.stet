@@ -3,6 +3,7 @@ import unicode
 import ./ballots { Ballot, Reply, Round }
 import ./rounds { Entry, Judges }
 import ./scoring { Drop, Scale, Score, Summary }
+import ./waits
 
 pub type Panel = List<Text> where find_namesakes(it) is none
 pub type Quorum = Int where it >= 3
@@ -114,8 +115,8 @@ pub fn judge_performance(
   claim before rounds.gather(judges, _, scale, deadline, _) {
     judges == terms.panel
       and scale == terms.scale
-      and rounds.deadline_after.calls.size == rounds.gather.calls.size + 1
-      and last rounds.deadline_after(terms.time_allowed) returned fresh
+      and waits.deadline_after.calls.size == rounds.gather.calls.size + 1
+      and last waits.deadline_after(terms.time_allowed) returned fresh
       and deadline == fresh
   }
 
@@ -149,7 +150,7 @@ pub fn judge_performance(
 fn hold_round(terms: Terms, ballot: Ballot) -> Outcome {
   // The scores by hand were given before any review opened, so a review has to ask everyone.
   by_hand = if ballot.round is :first { terms.by_hand } else { Map<Text, Score>() }
-  deadline = rounds.deadline_after(terms.time_allowed)
+  deadline = waits.deadline_after(terms.time_allowed)
   entries = rounds.gather(terms.panel, ballot, terms.scale, deadline, by_hand)
   verdict = decide(scores_in(entries), terms)
   Outcome { round: ballot.round, entries, verdict }

@@ -1,6 +1,7 @@
 import sim
 import tasks
 import ./fake_judges { FakeJudges, Move }
+import ./waits
 
 with Judges = FakeJudges {}
 
@@ -74,7 +75,7 @@ test "too few first-round scores end the judging, with no review" {
 test "an interrupted review gives no outcome, though enough judges have scored" {
   script_scores(:first, [1, 3, 5, 7, 9])
   script_scores(:review, [5, 5, 5, 5])
-  expect tasks.cancel_when(() => play(), () => { _ = tasks.sleep(5s) }) fails rounds.Interrupted {}
+  expect tasks.cancel_when(() => play(), () => { _ = tasks.sleep(5s) }) fails waits.Interrupted {}
   expect was_asked_to_review("ed")
 }
 

@@ -17,6 +17,7 @@ import ./hand_scores
 import ./report
 import ./rounds { Judges }
 import ./scoring { AboveZero, Difficulty, Scale, Score }
+import ./waits
 
 // Gathers the judges' scores for one performance, and holds one review if they disagree too widely.
 // Numbers have at most three decimal places. A score that's off the scale of --max-score and --step
@@ -314,7 +315,7 @@ fn main() -> u8 {
       by_hand,
     }
 
-    outcome = consult_panel(options.performance, terms, judges) catch rounds.Interrupted(_) {
+    outcome = consult_panel(options.performance, terms, judges) catch waits.Interrupted(_) {
       return explain_interruption(options.performance)
     }
 

@@ -3,6 +3,7 @@ import backoff
 import tasks
 import ./ballots { Ballot, Rejection, Reply }
 import ./scoring { Scale, Score }
+import ./waits { Interrupted, pause_until, read_clock, stop_if_interrupted }
 
 const first_pause = 100ms
 const longest_pause = 500ms
@@ -42,8 +43,6 @@ pub type Mark = scored(Score) | missing(Problem)
 
 // `slip` is the judge's latest score that was off the scale, and was read before the deadline.
 pub data Entry { judge: Text, mark: Mark, slip: Score? = none, is_by_hand: Bool = false }
-
-pub data Interrupted {}
 
 // What came of one request, and the time just after that was read.
 data Heard { answer: Judges.ask, read_at: MonotonicTime }
@@ -143,12 +142,6 @@ pub spec fn has_own_hand_score(entry: Entry, by_hand: Map<Text, Score>) -> Bool 
 // after its answer. A request runs in a task of its own, so it's counted where it's started.
 spec fn pauses_allowed() -> Int { 3 * Pace.overdue_at.calls.size - pause_until.calls.size }
 
-pub fn deadline_after(time: Duration) -> MonotonicTime {
-  claim last read_clock returned now and result == now + time
-
-  read_clock() + time
-}
-
 // Returns an entry for each judge, as soon as all of them have scored or the time is up. A judge
 // who has a score in `by_hand` isn't asked.
 pub fn gather(
@@ -224,13 +217,30 @@ pub fn gather(
 
   claim if fails { tasks.Tasks.canceled returned true } else { stop_if_interrupted returned _ }
 
+  // An interruption is looked for once the asking is over, and not just in its pauses.
+  claim if succeeds {
+    after ask_at_once(_, _, _, _, _) returned _ { stop_if_interrupted returned _ }
+  }
+
   // No pause is long enough to run past the deadline, and there's no other way to sleep.
   claim before pause_until(end) { end <= deadline }
   claim never uses tasks.Tasks.sleep except [pause_until, Judges.ask]
   claim never uses tasks.Tasks.wait except [pause_until_refusal, Judges.ask]
   claim never uses Timer except [Judges.ask]
 
-  entries = tasks.map(judges, judge => {
+  entries = ask_at_once(judges, ballot, scale, deadline, by_hand)
+  stop_if_interrupted()
+  entries
+}
+
+fn ask_at_once(
+  judges: [Text],
+  ballot: Ballot,
+  scale: Scale,
+  deadline: MonotonicTime,
+  by_hand: Map<Text, Score>,
+) -> List<Entry> {
+  tasks.map(judges, judge => {
     if by_hand.get(judge) is some(score) {
       return Entry { judge, mark: :scored(score), is_by_hand: true }
     }
@@ -244,9 +254,6 @@ pub fn gather(
       Entry { judge, mark: found.mark, slip: Refusals.latest() }
     }
   })
-
-  stop_if_interrupted()
-  entries
 }
 
 // Keeps asking until the judge gives a score that counts, or the deadline passes.
@@ -447,32 +454,6 @@ fn pause_until_refusal(end: MonotonicTime) {
       while not Refusals.is_untold() and Refusals.wake_key().wait() is :woke {}
     },
   ) catch Interrupted(_) {
-    if tasks.is_canceled() { fail Interrupted {} }
+    stop_if_interrupted()
   }
-}
-
-fn pause_until(end: MonotonicTime) {
-  claim last tasks.Tasks.canceled returned canceled and fails == canceled
-
-  // It sleeps once, for no longer than the time that's left by a fresh reading of the clock.
-  claim tasks.Tasks.sleep.calls.size == 1
-  claim before tasks.Tasks.sleep(_, micros) {
-    last read_clock returned now and micros <= max((end - now).micros(), 0)
-  }
-
-  _ = tasks.sleep(end - read_clock())  // Only a cancel ends it early.
-  if tasks.is_canceled() { fail Interrupted {} }
-}
-
-fn stop_if_interrupted() {
-  claim last tasks.Tasks.canceled returned canceled and fails == canceled
-
-  if tasks.is_canceled() { fail Interrupted {} }
-}
-
-// The HTTP client reads the clock too, so claims name this function to mean the round's readings.
-fn read_clock() -> MonotonicTime {
-  claim last Clock.monotonic returned now and result == now
-
-  Clock.monotonic()
 }
