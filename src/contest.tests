@@ -137,9 +137,8 @@ test "whatever is lost or delayed, a slip never counts, and only goes back to it
   outcome = simulate(() => play(Terms { ..five, scale: Scale { max_score: 10 } }))
   expect scores_in(outcome.entries).all(score => score <= 10)
   for call in Judges.ask.calls {
-    if call.args.refused is some(score) {
-      expect call.args.ballot.round is :first
-        and call.args.judge == five.panel[score.units - 65_000]
+    if call.args.slip is some(slip) {
+      expect call.args.ballot.round is :first and call.args.judge == five.panel[slip.units - 65_000]
     }
   }
 }

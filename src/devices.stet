@@ -16,7 +16,7 @@ const max_reply_bytes = 65_536
 pub data Devices { sites: Map<Text, web.Site> }
 
 pub Devices is Judges {
-  fn ask(self, judge: Str, ballot: Ballot, scale: Scale, refused: Score?) -> Judges.ask {
+  fn ask(self, judge: Str, ballot: Ballot, scale: Scale, slip: Score?) -> Judges.ask {
     // A reply is passed on just as it was decoded, so its ballot and its name are the device's own.
     claim match result {
       :replied(reply) => last json.decode<Reply> returned decoded and decoded == reply
@@ -28,7 +28,7 @@ pub Devices is Judges {
     // The round limits the wait for an answer, and does the retrying.
     request = web.Request {
       method: "POST",
-      body: :json(request_body(ballot, scale, refused)),
+      body: :json(request_body(ballot, scale, slip)),
       effect: :repeatable,
       timeout: forever,
       max_body: max_reply_bytes,
@@ -49,7 +49,7 @@ pub Devices is Judges {
   }
 }
 
-fn request_body(ballot: Ballot, scale: Scale, refused: Score?) -> Text {
+fn request_body(ballot: Ballot, scale: Scale, slip: Score?) -> Text {
   var body = json.object()
     .put("run", ballot.run)
     .put("performance", ballot.performance)
@@ -57,7 +57,7 @@ fn request_body(ballot: Ballot, scale: Scale, refused: Score?) -> Text {
   numbers: [(Str, Score?)] = [
     ("max_score", scale.max_score),
     ("step", scale.step),
-    ("refused", refused),
+    ("refused", slip),
   ]
   for (name, number) in numbers {
     // Left to itself, the encoder would write 10 as 10.000.

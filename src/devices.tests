@@ -1,10 +1,10 @@
 const ballot = Ballot { run: "r1", performance: "dive-7", round: :first }
 const ballot_json = `{"run":"r1","performance":"dive-7","round":"first"}`
 
-fn ask_ann(edit http: web.FakeHttp, scale: Scale = Scale {}, refused: Score? = none) -> Judges.ask {
+fn ask_ann(edit http: web.FakeHttp, scale: Scale = Scale {}, slip: Score? = none) -> Judges.ask {
   sites = Map<Text, web.Site>.of_pairs([("ann", web.site("http://desk.example/ann"))])
   with Http = edit http {
-    with Judges = Devices { sites } { Judges.ask("ann", ballot, scale, refused) }
+    with Judges = Devices { sites } { Judges.ask("ann", ballot, scale, slip) }
   }
 }
 
@@ -34,9 +34,9 @@ test "a request has each part of the scale that was given" {
   expect http.sent[0].body == ballot_json.replace("}", fields).bytes
 }
 
-test "a request has the score that was refused" {
+test "a request carries a slip as `refused`" {
   var http = web.FakeHttp { replies: [web.reply(202)] }
-  _ = ask_ann(edit http, Scale { step: 2 }, refused: 65)
+  _ = ask_ann(edit http, Scale { step: 2 }, slip: 65)
   expect http.sent[0].body == ballot_json.replace("}", `,"step":2,"refused":65}`).bytes
 }
 

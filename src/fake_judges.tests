@@ -27,7 +27,7 @@ fn FakeJudges.next_move(edit self, judge: Str, round: Round) -> Move {
 }
 
 pub FakeJudges is Judges {
-  fn ask(edit self, judge: Str, ballot: Ballot, _scale: Scale, _refused: Score?) -> Judges.ask {
+  fn ask(edit self, judge: Str, ballot: Ballot, _scale: Scale, _slip: Score?) -> Judges.ask {
     match @next_move(judge, ballot.round) {
       :score(score) => :replied(Reply { ballot, judge, score })
       :slow(ms, score) => {

@@ -6,7 +6,7 @@ test "a name is all that comes before the last equals sign" {
     == Map.of_pairs([("Ann Lee", 10), ("seat", 2), ("seat=2", 0)])
 }
 
-fn refusal(arguments: [Text]) -> BadScore? {
+fn mistake_in(arguments: [Text]) -> BadScore? {
   _ = parse(arguments, panel, diving) catch e { return e }
   none
 }
@@ -20,6 +20,6 @@ test "each mistake is told apart, with the argument that has it" {
     (:off_scale, ["ed=10.5", "ed=7.25"]),
   )
   for argument in arguments {
-    expect refusal(["seat=7", argument]) == BadScore { argument, mistake }
+    expect mistake_in(["seat=7", argument]) == BadScore { argument, mistake }
   }
 }

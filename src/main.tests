@@ -330,7 +330,7 @@ fn endings_sent_to(judge: Str) -> List<Text> {
   endings
 }
 
-test "a refusal goes to its own judge, and isn't carried into the review" {
+test "a slip goes back to its own judge, and isn't carried into the review" {
   with_panel(() => {
     enter_scores("first", "1 3 7 9 65")
     enter_scores("review", "7 7 7 7 7.25")
@@ -408,7 +408,7 @@ test "the maximum has to be a multiple of the step" {
   })
 }
 
-test "the help explains the contest's rules, and what a device does with a refusal" {
+test "the help explains the contest's rules, and what a device does about a slip" {
   with_panel(() => {
     help = run_command("--help").stdout
     for part in ["--max-score POINTS", "--step POINTS", "--drop N", "--difficulty FACTOR"] {
@@ -427,7 +427,7 @@ test "a bad value for one of the contest's rules is refused by name, before anyo
     ("--difficulty", "0 -1 10.001 3.1415 hard"),
   )
   with_panel(() => {
-    for value in values.words() { expect_refusal("{dive} {option} {value}", option) }
+    for value in values.words() { expect_bad_setup("{dive} {option} {value}", option) }
     expect Peers.runs.is_empty()
   })
 }
@@ -671,7 +671,7 @@ test "a bad score by hand is refused with its reason, before anyone is asked" {
     ("--score ed=7.25 --step 0.5", `--score "ed=7.25": that score is off the scale`),
   )
   with_panel(() => {
-    expect_refusal("{dive} {options}", message)
+    expect_bad_setup("{dive} {options}", message)
     expect Peers.runs.is_empty()
   })
 }
@@ -680,7 +680,7 @@ test "a judge with a score by hand still needs a URL" {
   with_panel(() => {
     url = peer_address("ann")
     write_file("panel.json", panel_file([("ann", url), ("bo", url), ("cy", "ftp://desk")]))
-    expect_refusal("{dive} --score cy=7", "the url of cy")
+    expect_bad_setup("{dive} --score cy=7", "the url of cy")
   })
 }
 
@@ -979,20 +979,20 @@ test "a signal as the deadline passes gives the round's own ending, or else the 
 
 // ## Mistakes in the setup
 
-fn expect_refusal(arguments: Str, message: Str) {
+fn expect_bad_setup(arguments: Str, message: Str) {
   result = run_command(arguments)
   expect result.exit_code == 2 and result.stdout == "" and result.stderr.contains(message)
 }
 
 test "a bad command line is refused" {
   with_panel(() => {
-    expect_refusal("panel.json dive-7 --max-spread 1", "--deadline")
-    expect_refusal("panel.json dive-7 --deadline 0s --max-spread 1", "longer than 0s")
-    expect_refusal("panel.json dive-7 --deadline 5s --max-spread -1", "--max-spread")
-    expect_refusal("panel.json ' ' --deadline 5s --max-spread 1", "can't be blank")
-    expect_refusal("{dive} --min-scores 2", "--min-scores")
-    expect_refusal("{dive} --min-scores 6", "needs 6 scores, but the panel has only 5")
-    expect_refusal("other.json dive-7 --deadline 5s --max-spread 1", "other.json")
+    expect_bad_setup("panel.json dive-7 --max-spread 1", "--deadline")
+    expect_bad_setup("panel.json dive-7 --deadline 0s --max-spread 1", "longer than 0s")
+    expect_bad_setup("panel.json dive-7 --deadline 5s --max-spread -1", "--max-spread")
+    expect_bad_setup("panel.json ' ' --deadline 5s --max-spread 1", "can't be blank")
+    expect_bad_setup("{dive} --min-scores 2", "--min-scores")
+    expect_bad_setup("{dive} --min-scores 6", "needs 6 scores, but the panel has only 5")
+    expect_bad_setup("other.json dive-7 --deadline 5s --max-spread 1", "other.json")
   })
 }
 
@@ -1074,24 +1074,24 @@ test "a bad panel is refused" {
   with_panel(() => {
     url = peer_address("ann")
     write_file("panel.json", panel_file([("ann", url), ("bo", url), ("ann", url)]))
-    expect_refusal(dive, "two judges have the same name")
+    expect_bad_setup(dive, "two judges have the same name")
     write_file("panel.json", panel_file([("ann", url), ("bo", url), ("c\ny", url)]))
-    expect_refusal(dive, "control characters")
+    expect_bad_setup(dive, "control characters")
     write_file("panel.json", panel_file([("ann", url), ("bo", url), ("cy", "ftp://desk")]))
-    expect_refusal(dive, "the url of cy")
+    expect_bad_setup(dive, "the url of cy")
     write_file("panel.json", panel_file([]))
-    expect_refusal(dive, "the panel has only 0")
+    expect_bad_setup(dive, "the panel has only 0")
   })
 }
 
 test "only the first mistake is reported, and the panel's come before those of --score" {
   with_panel(() => {
-    expect_refusal("{dive} --step 0.5 --score ed=7.25 --score flo=7", "off the scale")
+    expect_bad_setup("{dive} --step 0.5 --score ed=7.25 --score flo=7", "off the scale")
 
     seats = names.map(name => (name, if name == "cy" { "ftp://desk" } else { peer_address(name) }))
     write_file("panel.json", panel_file(seats))
-    expect_refusal("{dive} --score flo=7", "the url of cy")
-    expect_refusal("{dive} --min-scores 6", "needs 6 scores")
+    expect_bad_setup("{dive} --score flo=7", "the url of cy")
+    expect_bad_setup("{dive} --min-scores 6", "needs 6 scores")
     expect_unreachable_panel(["ann", "Ann"], "", 2, "same name")
   })
 }

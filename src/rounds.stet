@@ -3,13 +3,14 @@ import backoff
 import tasks
 import ./ballots { Ballot, Rejection, Reply }
 import ./scoring { Scale, Score }
+import ./slips { SlipLog, Slips }
 import ./waits { Interrupted, pause_until, read_clock, stop_if_interrupted }
 
 const first_pause = 100ms
 const longest_pause = 500ms
 
-// A device has to hear of a refused score within half a second, and the request takes some of that.
-const longest_pause_before_refusal = 400ms
+// A device has to hear of a slip within half a second, and the request takes some of that.
+const longest_pause_after_slip = 400ms
 
 // A score that's entered this long before the deadline has to count, so from then on pauses are
 // brief. That leaves time for a request that just misses it, a pause and one more, at 20 ms each.
@@ -24,8 +25,8 @@ const first_patience = 3s
 const final_stretch = 1s
 
 pub port Judges {
-  // `refused` is the judge's latest score in this round that was off the scale.
-  ask(judge: Str, ballot: Ballot, scale: Scale, refused: Score?) within forever
+  // `slip` is the judge's latest score in this round that was off the scale.
+  ask(judge: Str, ballot: Ballot, scale: Scale, slip: Score?) within forever
     -> replied(Reply) | no_score(Problem)
 }
 
@@ -51,45 +52,11 @@ data Heard { answer: Judges.ask, read_at: MonotonicTime }
 data Finding { mark: Mark, at: MonotonicTime }
 
 // A request that's still unanswered is followed by another: after a pause once it's `overdue` or
-// there's a new refusal to tell of, and at `last_chance` if that's sooner.
-data Cues { overdue: MonotonicTime, last_chance: MonotonicTime }
+// there's a new slip to tell of, and at `last_chance` if that's sooner.
+data Cues { overdue: MonotonicTime, last_chance: MonotonicTime, slips_told: Int }
 
 // The waits between one judge's requests in one round.
 type Pace { pauses: backoff.Backoff, patience: Duration = first_patience }
-
-// One judge's requests in one round share this, since an overdue one may bring a score that's off
-// the scale while another task is doing the asking.
-shared port Refusals = Refused { note, latest, tell, is_untold, change_count, wake_key }
-
-type Refused {
-  score: Score? = none,
-  changes: Int = 0,
-  changes_told: Int = 0,
-  changed: tasks.Notify,
-}
-
-fn Refused.note(edit self, score: Score) {
-  if @score == score { return }
-
-  @score = score
-  @changes += 1
-  @changed.wake_all()
-}
-
-fn Refused.latest(self) -> Score? { @score }
-
-// Returns the score for a request to carry.
-fn Refused.tell(edit self) -> Score? {
-  @changes_told = @changes
-  @score
-}
-
-// Whether a score has been refused that the latest request didn't carry.
-fn Refused.is_untold(self) -> Bool { @changes > @changes_told }
-
-fn Refused.change_count(self) -> Int { @changes }
-
-fn Refused.wake_key(self) -> tasks.Notify { @changed }
 
 // The score in what was heard, if that's a reply which was read before the deadline, is signed by
 // this judge, and is on this ballot and the scale.
@@ -225,7 +192,7 @@ pub fn gather(
   // No pause is long enough to run past the deadline, and there's no other way to sleep.
   claim before pause_until(end) { end <= deadline }
   claim never uses tasks.Tasks.sleep except [pause_until, Judges.ask]
-  claim never uses tasks.Tasks.wait except [pause_until_refusal, Judges.ask]
+  claim never uses tasks.Tasks.wait except [pause_until_slip, Judges.ask]
   claim never uses Timer except [Judges.ask]
 
   entries = ask_at_once(judges, ballot, scale, deadline, by_hand)
@@ -249,9 +216,9 @@ fn ask_at_once(
       pauses: backoff.Backoff.new(first_delay: first_pause, max_delay: longest_pause),
     }
 
-    with Refusals = Refused { changed: tasks.Notify.new() } {
+    with Slips = SlipLog.new() {
       found = ask_until_scored(judge, ballot, scale, deadline, edit pace)
-      Entry { judge, mark: found.mark, slip: Refusals.latest() }
+      Entry { judge, mark: found.mark, slip: Slips.latest() }
     }
   })
 }
@@ -307,7 +274,12 @@ fn ask_until_scored(
     now = read_clock()
     if now >= deadline { return found }
 
-    cues = Cues { overdue: pace.overdue_at(now), last_chance: last_chance_after(now, deadline) }
+    cues = Cues {
+      overdue: pace.overdue_at(now),
+      last_chance: last_chance_after(now, deadline),
+      slips_told: Slips.count(),
+    }
+
     (later, heard) = tasks.all(
       () => follow_up(judge, ballot, scale, cues, deadline, edit pace),
       () => request(judge, ballot, scale, cues, deadline),
@@ -327,7 +299,7 @@ fn ask_until_scored(
 
     if found.mark is :scored(_) { return found }
 
-    pause_until(pace.next_request(read_clock(), deadline))
+    pause_until(pace.next_request(read_clock(), deadline, cues.has_new_slip()))
   }
 }
 
@@ -335,14 +307,11 @@ fn ask_until_scored(
 fn request(judge: Str, ballot: Ballot, scale: Scale, cues: Cues, deadline: MonotonicTime) -> Heard {
   claim before listen(_, _, _, time) { last read_clock returned now and time == deadline - now }
 
-  changes = Refusals.change_count()
   heard = listen(judge, ballot, scale, deadline - read_clock())
-  is_followed_up = heard.read_at >= cues.follow_up_at() or Refusals.change_count() > changes
+  is_followed_up = heard.read_at >= cues.follow_up_at() or cues.has_new_slip()
 
   mark = heard.mark(judge, ballot, scale)
-  if heard.read_at < deadline and mark is :missing(:rejected(:off_scale(score))) {
-    Refusals.note(score)
-  }
+  if heard.read_at < deadline and mark is :missing(:rejected(:off_scale(slip))) { Slips.note(slip) }
 
   if not is_followed_up or mark is :scored(_) { tasks.cancel_siblings() }
   heard
@@ -384,10 +353,10 @@ fn follow_up(
   claim listen.calls.size == Pace.overdue_at.calls.size
 
   found = {
-    pause_until_refusal(cues.follow_up_at())
+    pause_until_slip(cues)
     now = read_clock()
     if now >= cues.overdue { pace.patience = pace.patience * 2 }
-    pause_until(min(pace.next_request(now, deadline), cues.last_chance))
+    pause_until(min(pace.next_request(now, deadline, cues.has_new_slip()), cues.last_chance))
     ask_until_scored(judge, ballot, scale, deadline, edit pace)
   } catch Interrupted(_) {
     return none  // An earlier request canceled this, or else the caller is interrupted too.
@@ -399,6 +368,9 @@ fn follow_up(
 
 fn Cues.follow_up_at(self) -> MonotonicTime { min(@overdue, @last_chance) }
 
+// Whether there's a slip that the request didn't carry.
+fn Cues.has_new_slip(self) -> Bool { Slips.count() > @slips_told }
+
 // A request from before the final stretch may have been lost, so another goes halfway through that.
 fn last_chance_after(now: MonotonicTime, deadline: MonotonicTime) -> MonotonicTime {
   if now < deadline - final_stretch { deadline - final_stretch / 2 } else { deadline }
@@ -408,9 +380,14 @@ fn last_chance_after(now: MonotonicTime, deadline: MonotonicTime) -> MonotonicTi
 fn Pace.overdue_at(self, now: MonotonicTime) -> MonotonicTime { now + @patience }
 
 // When a pause that starts now should end.
-fn Pace.next_request(edit self, now: MonotonicTime, deadline: MonotonicTime) -> MonotonicTime {
+fn Pace.next_request(
+  edit self,
+  now: MonotonicTime,
+  deadline: MonotonicTime,
+  has_new_slip: Bool,
+) -> MonotonicTime {
   latest = min(max(deadline - last_call, now + brief_pause), deadline)
-  longest = if Refusals.is_untold() { longest_pause_before_refusal } else { longest_pause }
+  longest = if has_new_slip { longest_pause_after_slip } else { longest_pause }
   min(now + min(@pauses.next_delay(), longest), latest)
 }
 
@@ -441,17 +418,17 @@ fn listen(judge: Str, ballot: Ballot, scale: Scale, time: Duration) -> Heard {
   claim before read_clock { Judges.ask returned _ }
   claim last read_clock returned now and result.read_at == now
 
-  answer = tasks.limit_waits(time, () => Judges.ask(judge, ballot, scale, Refusals.tell()))
+  answer = tasks.limit_waits(time, () => Judges.ask(judge, ballot, scale, Slips.latest()))
   Heard { answer, read_at: read_clock() }
 }
 
-// Pauses until `end`, or until there's a refusal that the judge hasn't been told of. Such a refusal
-// cancels just the pause, so this only fails if the caller is canceled.
-fn pause_until_refusal(end: MonotonicTime) {
+// Pauses until the follow-up's time, or until there's a new slip. That cancels just the pause, so
+// this only fails if the caller is canceled.
+fn pause_until_slip(cues: Cues) {
   tasks.cancel_when(
-    () => pause_until(end),
+    () => pause_until(cues.follow_up_at()),
     () => {
-      while not Refusals.is_untold() and Refusals.wake_key().wait() is :woke {}
+      while not cues.has_new_slip() and Slips.changed().wait() is :woke {}
     },
   ) catch Interrupted(_) {
     stop_if_interrupted()

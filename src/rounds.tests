@@ -71,7 +71,7 @@ test "a judge who is slow to answer every request still gets through" {
 data SlowJudge { needed: Duration, excuse: Problem }
 
 SlowJudge is Judges {
-  fn ask(self, judge: Str, ballot: Ballot, _scale: Scale, _refused: Score?) -> Judges.ask {
+  fn ask(self, judge: Str, ballot: Ballot, _scale: Scale, _slip: Score?) -> Judges.ask {
     if tasks.sleep(@needed) is not :woke { return :no_score(@excuse) }
     :replied(Reply { ballot, judge, score: 7 })
   }
@@ -96,7 +96,7 @@ test "a slow judge gets through, whatever a request that's cut off looks like" (
 data TimedJudge { entered: MonotonicTime, holds: Bool, lag: Duration }
 
 TimedJudge is Judges {
-  fn ask(self, judge: Str, ballot: Ballot, _scale: Scale, _refused: Score?) -> Judges.ask {
+  fn ask(self, judge: Str, ballot: Ballot, _scale: Scale, _slip: Score?) -> Judges.ask {
     early_by = max(@entered - Clock.monotonic(), 0s)
     if tasks.sleep(@lag + if @holds { early_by } else { 0s }) is not :woke {
       return :no_score(:no_answer)
@@ -136,7 +136,7 @@ const out_of_ten = Scale { max_score: 10 }
 // A request, and when its answer is due, whether or not anyone is still listening by then.
 data Request {
   sent: MonotonicTime,
-  refused: Score?,
+  told: Score?,  // the slip that it carried
   due: MonotonicTime,
   score: Score?,
   slip: Score?,  // the score in its answer, if that's off the scale
@@ -147,7 +147,7 @@ data Request {
 shared type ErraticJudge { turns: List<Turn>, requests: List<Request> = [] }
 
 ErraticJudge is Judges {
-  fn ask(edit self, judge: Str, ballot: Ballot, _scale: Scale, refused: Score?) -> Judges.ask {
+  fn ask(edit self, judge: Str, ballot: Ballot, _scale: Scale, told: Score?) -> Judges.ask {
     turn = @turns.get(@requests.size) else Turn { steps: 0, says: :not_ready }
     ms = if turn.says is :not_ready_at_once { 0 } else { turn.steps * 50 }
     score: Score = scoring.Points.units(@requests.size)
@@ -155,7 +155,7 @@ ErraticJudge is Judges {
     sent = Clock.monotonic()
     @requests.push(Request {
       sent,
-      refused,
+      told,
       due: sent + ms * 1ms,
       score: if turn.says is :score { score } else { none },
       slip: if turn.says is :off_scale | :same_slip { slip } else { none },
@@ -203,7 +203,7 @@ test "a request has the latest off-scale score that was read, whichever request 
       // What's due at the same instant may be read in either order.
       last_read = slips.map(slip => slip.due).filter(due => due < request.sent).max()
       latest = slips.filter(slip => slip.due == last_read or slip.due == request.sent)
-      match request.refused {
+      match request.told {
         some(score) => expect latest.any(slip => slip.slip == score)
         none => expect last_read is none
       }
@@ -242,8 +242,8 @@ test "a judge is told of an off-scale score within half a second, whichever requ
 
       latest = Judges.requests.last_where(request => request.sent <= slipped.due)
         else panic("the slip answers a request")
-      expect latest.refused == slipped.slip or Judges.requests.any(request => {
-        slipped.due <= request.sent <= limit and request.refused is not none
+      expect latest.told == slipped.slip or Judges.requests.any(request => {
+        slipped.due <= request.sent <= limit and request.told is not none
       })
     }
   }
@@ -264,7 +264,7 @@ test "until the last half second, a pause follows an answer, a new slip or a dou
       // Of two slips that are due just as a request is sent, one can't tell which came after it.
       if slips.count(slip => slip.due == request.sent) > 1 { break }
 
-      news = slips.filter(slip => slip.due >= request.sent and slip.slip != request.refused)
+      news = slips.filter(slip => slip.due >= request.sent and slip.slip != request.told)
       waited_until = min(request.due, request.sent + wait)
       pause_start = min(waited_until, news.map(slip => slip.due).min() else waited_until)
       next = Judges.requests.get(at + 1)?.sent
@@ -287,7 +287,7 @@ shared type ReturningJudge {
 }
 
 ReturningJudge is Judges {
-  fn ask(edit self, judge: Str, ballot: Ballot, _scale: Scale, _refused: Score?) -> Judges.ask {
+  fn ask(edit self, judge: Str, ballot: Ballot, _scale: Scale, _slip: Score?) -> Judges.ask {
     now = Clock.monotonic()
     @asked_at.push(now)
     if now >= @back_at {
@@ -392,8 +392,8 @@ test "a score that's off the scale doesn't close the judge's other requests" {
   ) == ([:scored(6.5), :scored(7)], 6s)
 }
 
-fn refusals_sent_to(judge: Str) -> List<Score?> {
-  Judges.ask.calls.filter(call => call.args.judge == judge).map(call => call.args.refused)
+fn slips_told_to(judge: Str) -> List<Score?> {
+  Judges.ask.calls.filter(call => call.args.judge == judge).map(call => call.args.slip)
 }
 
 test "a judge is told of their own latest off-scale score, for the rest of the round" {
@@ -402,15 +402,15 @@ test "a judge is told of their own latest off-scale score, for the rest of the r
     [:first_round_score(65), :signed_by("judge 0", 65), :not_ready, :score(7)],
   ]
   expect play(scripts, 5s, diving).0 == [:scored(6.5), :scored(7)]
-  expect refusals_sent_to("judge 0") == [none, none, 65, 65, 6.4]
-  expect refusals_sent_to("judge 1") == [none, none, none, none]
+  expect slips_told_to("judge 0") == [none, none, 65, 65, 6.4]
+  expect slips_told_to("judge 1") == [none, none, none, none]
 }
 
 test "a judge is told of an off-scale score that answers an overdue request" {
   expect play([[:slow(4000, 65), :slow(2000, 6.4), :silent, :slow(1000, 6.5)]], 30s, diving).0
     == [:scored(6.5)]
   expect play([[:slow(4000, 65), :silent, :score(6.5)]], 30s, diving).0 == [:scored(6.5)]
-  expect refusals_sent_to("judge 0") == [none, none, 65, 6.4, none, none, 65]
+  expect slips_told_to("judge 0") == [none, none, 65, 6.4, none, none, 65]
 }
 
 test "a request that tells of a slip is repeated like any other, and closes no earlier one" {
