@@ -1,28 +1,11 @@
 // One round of scoring: every judge is asked at once, again and again, until the deadline.
-import backoff
+// src/pacing.stet says when each request is sent.
 import tasks
 import ./ballots { Ballot, Rejection, Reply }
+import ./pacing { Attempt, Pace }
 import ./scoring { Scale, Score }
 import ./slips { SlipLog, Slips }
 import ./waits { Interrupted, pause_until, read_clock, stop_if_interrupted }
-
-const first_pause = 100ms
-const longest_pause = 500ms
-
-// A device has to hear of a slip within half a second, and the request takes some of that.
-const longest_pause_after_slip = 400ms
-
-// A score that's entered this long before the deadline has to count, so from then on pauses are
-// brief. That leaves time for a request that just misses it, a pause and one more, at 20 ms each.
-const last_call = 100ms
-const brief_pause = 20ms
-
-// How long a request goes unanswered before another is sent, in case its connection has silently
-// died. It stays open meanwhile. The wait doubles each time, so that few are ever open at once.
-const first_patience = 3s
-
-// A device that's back this long before the deadline has to be asked, however long that wait is.
-const final_stretch = 1s
 
 pub port Judges {
   // `slip` is the judge's latest score in this round that was off the scale.
@@ -50,13 +33,6 @@ data Heard { answer: Judges.ask, read_at: MonotonicTime }
 
 // What was learned of a judge, and when.
 data Finding { mark: Mark, at: MonotonicTime }
-
-// A request that's still unanswered is followed by another: after a pause once it's `overdue` or
-// there's a new slip to tell of, and at `last_chance` if that's sooner.
-data Cues { overdue: MonotonicTime, last_chance: MonotonicTime, slips_told: Int }
-
-// The waits between one judge's requests in one round.
-type Pace { pauses: backoff.Backoff, patience: Duration = first_patience }
 
 // The score in what was heard, if that's a reply which was read before the deadline, is signed by
 // this judge, and is on this ballot and the scale.
@@ -107,7 +83,7 @@ pub spec fn has_own_hand_score(entry: Entry, by_hand: Map<Text, Score>) -> Bool 
 
 // Each request allows for three pauses: one until it's overdue, one before its follow-up and one
 // after its answer. A request runs in a task of its own, so it's counted where it's started.
-spec fn pauses_allowed() -> Int { 3 * Pace.overdue_at.calls.size - pause_until.calls.size }
+spec fn pauses_allowed() -> Int { 3 * Pace.start_attempt.calls.size - pause_until.calls.size }
 
 // Returns an entry for each judge, as soon as all of them have scored or the time is up. A judge
 // who has a score in `by_hand` isn't asked.
@@ -192,7 +168,7 @@ pub fn gather(
   // No pause is long enough to run past the deadline, and there's no other way to sleep.
   claim before pause_until(end) { end <= deadline }
   claim never uses tasks.Tasks.sleep except [pause_until, Judges.ask]
-  claim never uses tasks.Tasks.wait except [pause_until_slip, Judges.ask]
+  claim never uses tasks.Tasks.wait except [Attempt.wait_until_follow_up_needed, Judges.ask]
   claim never uses Timer except [Judges.ask]
 
   entries = ask_at_once(judges, ballot, scale, deadline, by_hand)
@@ -212,10 +188,7 @@ fn ask_at_once(
       return Entry { judge, mark: :scored(score), is_by_hand: true }
     }
 
-    var pace = Pace {
-      pauses: backoff.Backoff.new(first_delay: first_pause, max_delay: longest_pause),
-    }
-
+    var pace = Pace.new()
     with Slips = SlipLog.new() {
       found = ask_until_scored(judge, ballot, scale, deadline, edit pace)
       Entry { judge, mark: found.mark, slip: Slips.latest() }
@@ -224,6 +197,13 @@ fn ask_at_once(
 }
 
 // Keeps asking until the judge gives a score that counts, or the deadline passes.
+//
+// A request has to stay open while later ones are sent, and a task can't outlive the call that
+// starts it. So `follow_up` does the rest of the asking by calling this again, beside the open
+// request. Each follow-up adds a level, of about 1 KB, until the judge scores or the round ends.
+// A silent device needs few, since its wait doubles: four in 30 s, and eleven in an hour. But one
+// that keeps answering an older request with a new slip adds about three a second, and only the
+// deadline limits that.
 fn ask_until_scored(
   judge: Str,
   ballot: Ballot,
@@ -261,32 +241,27 @@ fn ask_until_scored(
   claim before pause_until(_) { pauses_allowed() > 0 }
   claim if succeeds { pauses_allowed() >= 0 }
   claim if fails { pauses_allowed() >= 0 }
-  claim listen.calls.size == Pace.overdue_at.calls.size
+  claim listen.calls.size == Pace.start_attempt.calls.size
 
   var found = Finding { mark: :missing(:no_answer), at: MonotonicTime.distant_past() }
   loop {
     invariant listen called or read_clock never called
 
     // This ties the count to real requests even in a call that never returns.
-    invariant listen.calls.size == Pace.overdue_at.calls.size
+    invariant listen.calls.size == Pace.start_attempt.calls.size
     invariant pauses_allowed() >= 0
 
     now = read_clock()
     if now >= deadline { return found }
 
-    cues = Cues {
-      overdue: pace.overdue_at(now),
-      last_chance: last_chance_after(now, deadline),
-      slips_told: Slips.count(),
-    }
-
+    attempt = pace.start_attempt(now, deadline)
     (later, heard) = tasks.all(
-      () => follow_up(judge, ballot, scale, cues, deadline, edit pace),
-      () => request(judge, ballot, scale, cues, deadline),
+      () => follow_up(judge, ballot, scale, attempt, deadline, edit pace),
+      () => request(judge, ballot, scale, attempt, deadline),
     )
 
-    if cues.overdue < deadline and cues.overdue <= heard.read_at {
-      found = prevailing(found, Finding { mark: :missing(:no_answer), at: cues.overdue })
+    if attempt.overdue_at < deadline and attempt.overdue_at <= heard.read_at {
+      found = prevailing(found, Finding { mark: :missing(:no_answer), at: attempt.overdue_at })
     }
 
     if later is some(finding) { found = prevailing(found, finding) }
@@ -299,16 +274,24 @@ fn ask_until_scored(
 
     if found.mark is :scored(_) { return found }
 
-    pause_until(pace.next_request(read_clock(), deadline, cues.has_new_slip()))
+    pace.wait_to_retry(attempt, deadline)
   }
 }
 
 // Runs beside `follow_up`, and cancels it, unless that has taken over and the request has no score.
-fn request(judge: Str, ballot: Ballot, scale: Scale, cues: Cues, deadline: MonotonicTime) -> Heard {
+fn request(
+  judge: Str,
+  ballot: Ballot,
+  scale: Scale,
+  attempt: Attempt,
+  deadline: MonotonicTime,
+) -> Heard {
   claim before listen(_, _, _, time) { last read_clock returned now and time == deadline - now }
 
   heard = listen(judge, ballot, scale, deadline - read_clock())
-  is_followed_up = heard.read_at >= cues.follow_up_at() or cues.has_new_slip()
+
+  // This is settled before its own slip is noted, since that calls for a retry and no follow-up.
+  is_followed_up = attempt.needs_follow_up(heard.read_at)
 
   mark = heard.mark(judge, ballot, scale)
   if heard.read_at < deadline and mark is :missing(:rejected(:off_scale(slip))) { Slips.note(slip) }
@@ -323,11 +306,11 @@ fn follow_up(
   judge: Str,
   ballot: Ballot,
   scale: Scale,
-  cues: Cues,
+  attempt: Attempt,
   deadline: MonotonicTime,
   edit pace: Pace,
 ) -> Finding? {
-  proved require cues.last_chance <= deadline
+  proved require attempt.resend_by <= deadline
 
   claim has_first_score(result, judge, ballot, scale, deadline)
   claim if result is some(found) and found.mark is :scored(score) {
@@ -350,13 +333,10 @@ fn follow_up(
   // Two of its pauses are allowed for by the request that it runs beside.
   claim before pause_until(_) { pauses_allowed() + 2 > 0 }
   claim if succeeds { pauses_allowed() + 2 >= 0 }
-  claim listen.calls.size == Pace.overdue_at.calls.size
+  claim listen.calls.size == Pace.start_attempt.calls.size
 
   found = {
-    pause_until_slip(cues)
-    now = read_clock()
-    if now >= cues.overdue { pace.patience = pace.patience * 2 }
-    pause_until(min(pace.next_request(now, deadline, cues.has_new_slip()), cues.last_chance))
+    pace.wait_to_follow_up(attempt, deadline)
     ask_until_scored(judge, ballot, scale, deadline, edit pace)
   } catch Interrupted(_) {
     return none  // An earlier request canceled this, or else the caller is interrupted too.
@@ -364,31 +344,6 @@ fn follow_up(
 
   if found.mark is :scored(_) { tasks.cancel_siblings() }
   found
-}
-
-fn Cues.follow_up_at(self) -> MonotonicTime { min(@overdue, @last_chance) }
-
-// Whether there's a slip that the request didn't carry.
-fn Cues.has_new_slip(self) -> Bool { Slips.count() > @slips_told }
-
-// A request from before the final stretch may have been lost, so another goes halfway through that.
-fn last_chance_after(now: MonotonicTime, deadline: MonotonicTime) -> MonotonicTime {
-  if now < deadline - final_stretch { deadline - final_stretch / 2 } else { deadline }
-}
-
-// When a request that starts now will be overdue. Claims count the requests by these calls.
-fn Pace.overdue_at(self, now: MonotonicTime) -> MonotonicTime { now + @patience }
-
-// When a pause that starts now should end.
-fn Pace.next_request(
-  edit self,
-  now: MonotonicTime,
-  deadline: MonotonicTime,
-  has_new_slip: Bool,
-) -> MonotonicTime {
-  latest = min(max(deadline - last_call, now + brief_pause), deadline)
-  longest = if has_new_slip { longest_pause_after_slip } else { longest_pause }
-  min(now + min(@pauses.next_delay(), longest), latest)
 }
 
 // The first score is final, and until there is one the latest problem stands.
@@ -420,17 +375,4 @@ fn listen(judge: Str, ballot: Ballot, scale: Scale, time: Duration) -> Heard {
 
   answer = tasks.limit_waits(time, () => Judges.ask(judge, ballot, scale, Slips.latest()))
   Heard { answer, read_at: read_clock() }
-}
-
-// Pauses until the follow-up's time, or until there's a new slip. That cancels just the pause, so
-// this only fails if the caller is canceled.
-fn pause_until_slip(cues: Cues) {
-  tasks.cancel_when(
-    () => pause_until(cues.follow_up_at()),
-    () => {
-      while not cues.has_new_slip() and Slips.changed().wait() is :woke {}
-    },
-  ) catch Interrupted(_) {
-    stop_if_interrupted()
-  }
 }
