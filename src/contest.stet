@@ -112,8 +112,8 @@ pub fn judge_performance(
 
   // Each round has the whole panel, on the same scale, and has all of the time allowed from when
   // it opens.
-  claim before rounds.gather(judges, _, scale, deadline, _) {
-    judges == terms.panel
+  claim before rounds.gather(panel, _, scale, deadline, _) {
+    panel == terms.panel
       and scale == terms.scale
       and waits.deadline_after.calls.size == rounds.gather.calls.size + 1
       and last waits.deadline_after(terms.time_allowed) returned fresh

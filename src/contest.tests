@@ -97,7 +97,7 @@ test "whatever is lost or delayed, a round has only its own scores, each from it
 
 test "whatever is lost or delayed, a judge with several requests open counts once, for that round" {
   for seat, judge in five.panel {
-    score = scoring.Points.units(seat * 2000)
+    score = scoring.Number.units(seat * 2000)
     Judges.script(judge, :first, [:slow(11_000, 99), :slow(4000, score)])
     Judges.script(judge, :review, [:slow(6000, 5), :slow(2900, 5)])
   }
@@ -125,11 +125,11 @@ test "a judge's bad answer costs no more than a retry" {
 
 test "whatever is lost or delayed, a slip never counts, and only goes back to its judge and round" {
   for seat, judge in five.panel {
-    slip = scoring.Points.units(65_000 + seat)
+    slip = scoring.Number.units(65_000 + seat)
     Judges.script(judge, :first, [
       :slow(4000, slip),
       :score(slip),
-      :slow(2000, scoring.Points.units(seat * 2000)),
+      :slow(2000, scoring.Number.units(seat * 2000)),
     ])
     Judges.script(judge, :review, [:not_ready, :score(5)])
   }

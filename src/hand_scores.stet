@@ -1,5 +1,5 @@
 // The scores that the head judge enters with --score, for judges whose devices are down.
-import ./scoring { Points, Scale, Score }
+import ./scoring { Number, Scale, Score }
 
 pub table Mistake | reason: LogLine {
   no_equals       | "must be NAME=POINTS"
@@ -13,13 +13,13 @@ pub data BadScore { argument: Text, mistake: Mistake }
 
 spec fn name_in(argument: Str) -> Str { argument.cut_last('=').0 }
 
-spec fn points_in(argument: Str) -> Points? { Points.read(try argument.cut_last('=').1) }
+spec fn number_in(argument: Str) -> Number? { Number.read(try argument.cut_last('=').1) }
 
 spec fn is_valid(argument: Str, panel: [Text], scale: Scale) -> Bool {
   panel.has(name_in(argument))
-    and points_in(argument) is some(points)
-    and points >= 0
-    and scoring.is_on_scale(points, scale)
+    and number_in(argument) is some(number)
+    and number >= 0
+    and scoring.is_on_scale(number, scale)
 }
 
 // Reads arguments such as "ed=7.5", and returns their scores by judge.
@@ -27,7 +27,7 @@ pub fn parse(arguments: [Text], panel: [Text], scale: Scale) -> Map<Text, Score>
   // Each score goes to the judge that it names, and nobody else gets one.
   claim if succeeds {
     every argument in arguments {
-      result.get(name_in(argument)) is some(score) and points_in(argument) == score
+      result.get(name_in(argument)) is some(score) and number_in(argument) == score
     }
   }
 
@@ -66,4 +66,4 @@ pub fn parse(arguments: [Text], panel: [Text], scale: Scale) -> Map<Text, Score>
   scores
 }
 
-fn parse_score(text: Str) -> Score? { Score.of(try Points.read(text)) }
+fn parse_score(text: Str) -> Score? { Score.of(try Number.read(text)) }

@@ -122,12 +122,12 @@ fn load_panel(min_scores: Int) -> (contest.Panel, Devices) {
   (names, Devices { sites })
 }
 
-fn consult_panel(performance: Str, terms: Terms, take judges: Devices) -> Outcome {
+fn consult_panel(performance: Str, terms: Terms, take devices: Devices) -> Outcome {
   run = "{uuid.v4(Random.bytes(16))}"
 
   // The report says why a judge couldn't be reached, so each failed try needn't be logged.
   with Http = client.new_pool(quiet: true) {
-    with Judges = take judges {
+    with Judges = take devices {
       contest.judge_performance(terms, run, performance, opening => {
         io.print_error(report.review_notice(performance, opening, terms))
       })
@@ -290,7 +290,7 @@ fn main() -> u8 {
   options = cli.read<Options>("panel") catch e { return cli.report(e) }
   (_, signal) = sockets.until_signal([:int, :term, :hup], grace, () => {
     fewest = options.min_scores else scoring.fewest_scores(options.drop)
-    (panel, judges) = load_panel(fewest) catch e {
+    (panel, devices) = load_panel(fewest) catch e {
       // A signal stops the reading too, and then there may be nothing wrong with the file.
       if tasks.is_canceled() { return explain_interruption(options.performance) }
       tasks.quit(io.report(Ending.bad_setup.exit_code, "panel: {e.reason}"))
@@ -315,7 +315,7 @@ fn main() -> u8 {
       by_hand,
     }
 
-    outcome = consult_panel(options.performance, terms, judges) catch waits.Interrupted(_) {
+    outcome = consult_panel(options.performance, terms, devices) catch waits.Interrupted(_) {
       return explain_interruption(options.performance)
     }
 

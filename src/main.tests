@@ -740,8 +740,8 @@ test "whatever fails, a result after a disagreement comes from the review alone"
 
 // ## A model of the spec
 
-// Devices that follow the model's cards. `opened` has when each round's first request came.
-shared type CardDevices {
+// Devices that follow the model's plans. `opened` has when each round's first request came.
+shared type PlannedDevices {
   contest: model.Contest,
   rules: model.Rules,
   hand_seats: List<Int>,
@@ -749,29 +749,29 @@ shared type CardDevices {
   slips_sent: Map<(Text, Int), Int> = Map(),  // by round and seat
 }
 
-CardDevices is Peers {
+PlannedDevices is Peers {
   fn respond(edit self, request: PeerRequest) -> FakeResponse {
     expect request.text_at("performance") == "vault 2"
     round = request.text_at("round")
     judges = @contest.judges()
     seat = request.route[1].to_int() else panic("a device's path is its seat")
     expect round == "review" or not @hand_seats.has(seat)
-    card = if round == "first" { judges[seat].first } else { judges[seat].review }
+    plan = if round == "first" { judges[seat].first } else { judges[seat].review }
     name = model.name_at(seat)
-    score = model.written(card.mark.units())
+    score = model.written(plan.mark.units())
 
     opened = @opened.get_or_insert(round, request.at)
-    left_ms = card.entered_ms(@contest.seconds) - (request.at - opened).ms()
+    left_ms = plan.entered_ms(@contest.seconds) - (request.at - opened).ms()
     if left_ms <= 0 { return reply(request.body, name, score) }
 
     edit slips_sent = @slips_sent.get_or_insert((round, seat), 0)
-    if @rules.has_scale() and slips_sent < card.slip_count {
+    if @rules.has_scale() and slips_sent < plan.slip_count {
       slips_sent += 1
       return reply(request.body, name, model.written(model.early_slips[slips_sent - 1]))
     }
 
     other_round = request.body.replace(round, if round == "first" { "review" } else { "first" })
-    match card.habit {
+    match plan.habit {
       :holds => FakeResponse { ..reply(request.body, name, score), delay_ms: left_ms }
       :slips if @rules.has_scale() => reply(request.body, name, model.written(model.slip))
       :defers | :slips => FakeResponse { status: 202 }
@@ -785,7 +785,7 @@ CardDevices is Peers {
 
 fn expect_model(contest: model.Contest, rules: model.Rules, hand_seats: [Int] = []) {
   sim.set_max_delay(0ms)
-  with Peers = CardDevices { contest, rules, hand_seats } {
+  with Peers = PlannedDevices { contest, rules, hand_seats } {
     listed = List.filled_by(contest.judges().size, seat => model.name_at(seat))
     seats = List.filled_by(listed.size, seat => (listed[seat][..], "{peer_address("desk")}/{seat}"))
     scenarios.run(main, autostart: false, files: [("panel.json", panel_file(seats))], () => {

@@ -19,17 +19,18 @@ pub const early_slips = [95_001, 75_001]
 // When a judge enters their score. Most are in time, so that most rounds have a result.
 pub type Timing = at_once | soon | halfway | just_in_time | just_late | not_at_all
 
-// Whole points often tie, and the largest scores overflow an Int when they're added up.
-pub type Mark = whole(Points) | exact(Points, Thousandths) | near_largest(Thousandths)
-type Points = Int where 0 <= it <= 10
+// Whole numbers often tie, and the largest scores overflow an Int when they're added up.
+pub type Mark = whole(Whole) | exact(Whole, Thousandths) | near_largest(Thousandths)
+type Whole = Int where 0 <= it <= 10
 type Thousandths = Int where 0 <= it <= 999
 
 // Where there's a scale, a device sends the first `slip_count` of `early_slips`, one for each
 // request, before it takes up its habit.
 type SlipCount = Int where 0 <= it <= 2
 
-pub data Card { mark: Mark, timing: Timing, habit: Habit, slip_count: SlipCount }
-pub data Judge { first: Card, review: Card }
+// What a judge and their device do in one round.
+pub data Plan { mark: Mark, timing: Timing, habit: Habit, slip_count: SlipCount }
+pub data Judge { first: Plan, review: Plan }
 
 // The limits that matter most are at a round's spread, or a thousandth below it.
 pub type Limit = fixed(Mark) | at_first | below_first | at_review | below_review
@@ -73,15 +74,15 @@ pub data Ending { exit_code: Int, stdout: Text = "", stderr: Text = "", rounds: 
 
 pub fn Mark.units(self) -> Int {
   match self {
-    :whole(points) => points * 1000
-    :exact(points, thousandths) => points * 1000 + thousandths
+    :whole(whole) => whole * 1000
+    :exact(whole, thousandths) => whole * 1000 + thousandths
     :near_largest(less) => Int.max_value() - less
   }
 }
 
 // How long after a round opens the score is entered. A held request is answered at once, but any
 // other device is only promised to count if that's 0.1 s before the deadline.
-pub fn Card.entered_ms(self, seconds: Int) -> Int {
+pub fn Plan.entered_ms(self, seconds: Int) -> Int {
   deadline = seconds * 1000
   match @timing {
     :at_once => 0
@@ -95,8 +96,8 @@ pub fn Card.entered_ms(self, seconds: Int) -> Int {
 
 pub fn Rules.has_scale(self) -> Bool { @max_score is not none or @step is not none }
 
-// Returns why the card has no score in its round, or none if it counts.
-fn Card.problem(self, rules: Rules, seconds: Int) -> Text? {
+// Returns why the plan brings no score in its round, or none if it counts.
+fn Plan.problem(self, rules: Rules, seconds: Int) -> Text? {
   if @counts(rules) { return none }
   if @is_in_time() { return off_scale(@mark.units()) }
   if not rules.has_scale() { return @habit.reason }
@@ -110,9 +111,9 @@ fn Card.problem(self, rules: Rules, seconds: Int) -> Text? {
 
 fn off_scale(score: Int) -> Text { "sent {written(score)}, which is off the scale" }
 
-fn Card.is_in_time(self) -> Bool { @timing is not (:just_late | :not_at_all) }
+fn Plan.is_in_time(self) -> Bool { @timing is not (:just_late | :not_at_all) }
 
-fn Card.counts(self, rules: Rules) -> Bool {
+fn Plan.counts(self, rules: Rules) -> Bool {
   score = @mark.units()
   if rules.max_score is some(top) and score > top.units { return false }
   if rules.step is some(step) and score % step.units != 0 { return false }
@@ -121,12 +122,12 @@ fn Card.counts(self, rules: Rules) -> Bool {
 
 pub fn Contest.judges(self) -> List<Judge> { (copy @core[..]) + @extra }
 
-// `by_hand` has the seats whose first card is given by --score, in the command line's order. Such a
-// card is there from the start, whatever the device would do.
-fn Contest.first_cards(self, by_hand: [Int]) -> List<Card> {
-  var cards = @judges().map(judge => judge.first)
-  for seat in by_hand { cards[seat].timing = :at_once }
-  cards
+// `by_hand` has the seats whose first score is given by --score, in the command line's order. Such
+// a score is there from the start, whatever the device would do.
+fn Contest.first_plans(self, by_hand: [Int]) -> List<Plan> {
+  var plans = @judges().map(judge => judge.first)
+  for seat in by_hand { plans[seat].timing = :at_once }
+  plans
 }
 
 pub fn Contest.hand_score(self, seat: Int) -> Text {
@@ -145,8 +146,8 @@ pub fn written(units: Int) -> Text {
 
 data Tally { dropped: List<Int>, average: Int, spread: Int, points_line: Text }
 
-fn tally(cards: [Card], rules: Rules) -> Tally? {
-  var scores = cards.filter(card => card.counts(rules)).map(card => card.mark.units())
+fn tally(plans: [Plan], rules: Rules) -> Tally? {
+  var scores = plans.filter(plan => plan.counts(rules)).map(plan => plan.mark.units())
   var dropped = List<Int>()
   for _ in 0..(rules.drop else 1) {
     dropped.push(scores.remove(try scores.find_max_by(score => score)))
@@ -174,7 +175,7 @@ fn tally(cards: [Card], rules: Rules) -> Tally? {
 }
 
 pub fn Contest.max_spread(self, rules: Rules, by_hand: [Int]) -> Int {
-  first = tally(@first_cards(by_hand), rules)?.spread else 0
+  first = tally(@first_plans(by_hand), rules)?.spread else 0
   review = tally(@judges().map(judge => judge.review), rules)?.spread else 0
   match @limit {
     :fixed(mark) => mark.units()
@@ -208,24 +209,24 @@ fn listed(scores: [Int]) -> Text {
 fn Contest.round(
   self,
   title: Str,
-  cards: [Card],
+  plans: [Plan],
   rules: Rules,
   limit: Int,
   by_hand: [Int],
 ) -> (Tally?, Text) {
-  scored = cards.count(card => card.counts(rules))
-  found = if scored < @needed(rules) { none } else { tally(cards, rules) }
-  var text = "{title}: {scored} of {cards.size} judges scored."
+  scored = plans.count(plan => plan.counts(rules))
+  found = if scored < @needed(rules) { none } else { tally(plans, rules) }
+  var text = "{title}: {scored} of {plans.size} judges scored."
   if found is some(sums) {
     text += " Dropped {listed(sums.dropped)}."
     text += " Spread {written(sums.spread)}, limit {written(limit)}."
   }
 
-  for seat, card in cards {
-    said = if card.problem(rules, @seconds) is some(why) {
+  for seat, plan in plans {
+    said = if plan.problem(rules, @seconds) is some(why) {
       "no score ({why})"
     } else {
-      written(card.mark.units())
+      written(plan.mark.units())
     }
 
     text += "\n  {name_at(seat)}: {said}"
@@ -253,15 +254,15 @@ pub fn Contest.ending(self, performance: Str, rules: Rules, by_hand: [Int]) -> E
     return Ending { exit_code: 2, stderr, rounds: 0 }
   }
 
-  cards = @first_cards(by_hand)
-  if by_hand.first_where(seat => not cards[seat].counts(rules)) is some(seat) {
+  plans = @first_plans(by_hand)
+  if by_hand.first_where(seat => not plans[seat].counts(rules)) is some(seat) {
     stderr = "panel: --score \"{@hand_score(seat)}\": that score is off the scale\n"
     return Ending { exit_code: 2, stderr, rounds: 0 }
   }
 
   limit = @max_spread(rules, by_hand)
   too_few = "{performance}: no result, as a round needs at least {needed} scores\n"
-  (opening, first_text) = @round("First round", cards, rules, limit, by_hand)
+  (opening, first_text) = @round("First round", plans, rules, limit, by_hand)
   first = opening else return Ending { exit_code: 1, stderr: too_few + first_text, rounds: 1 }
   if first.spread <= limit {
     stdout = "{performance}: {written(first.average)}\n{first.points_line}{first_text}"

@@ -14,12 +14,13 @@ pub spec fn announces(
 ) -> Bool {
   match verdict {
     :agreed(summary) => (
-      "{performance}: {points(summary.average)}\n".bytes + award_line(summary, difficulty).bytes
+      "{performance}: {number_text(summary.average)}\n".bytes
+        + points_line(summary, difficulty).bytes
     ).is_prefix_of(text)
     :too_wide(summary) => (
-      "{performance}: FLAGGED for the head judge. Average {points(summary.average)}, ".bytes
+      "{performance}: FLAGGED for the head judge. Average {number_text(summary.average)}, ".bytes
         + "but the review's spread is too wide.\n".bytes
-        + award_line(summary, difficulty).bytes
+        + points_line(summary, difficulty).bytes
     ).is_prefix_of(text)
     :too_few => "{performance}: no result, ".bytes.is_prefix_of(text)
   }
@@ -35,27 +36,27 @@ pub fn conclusion(
   claim announces(result.bytes, performance, outcome.verdict, difficulty)
 
   heading = match outcome.verdict {
-    :agreed(summary) => "{points(summary.average)}\n{award_line(summary, difficulty)}"
-    :too_wide(summary) => "FLAGGED for the head judge. Average {points(summary.average)}, "
-      + "but the review's spread is too wide.\n{award_line(summary, difficulty)}"
+    :agreed(summary) => "{number_text(summary.average)}\n{points_line(summary, difficulty)}"
+    :too_wide(summary) => "FLAGGED for the head judge. Average {number_text(summary.average)}, "
+      + "but the review's spread is too wide.\n{points_line(summary, difficulty)}"
     :too_few => "no result, as a round needs at least {terms.min_scores} scores\n"
   }
 
   "{performance}: {heading}{details(outcome, terms)}"
 }
 
-fn award_line(summary: Summary, difficulty: Difficulty?) -> Text {
+fn points_line(summary: Summary, difficulty: Difficulty?) -> Text {
   claim if difficulty is some(factor) {
     result.bytes
       == "Points: ".bytes
-        + fixed_point_text(summary.award(factor), 2)
-        + " at difficulty {points(factor)}.\n".bytes
+        + fixed_point_text(summary.points(factor), 2)
+        + " at difficulty {number_text(factor)}.\n".bytes
   } else {
     result == ""
   }
 
   factor = difficulty else return ""
-  "Points: {two_places(summary.award(factor))} at difficulty {points(factor)}.\n"
+  "Points: {two_places(summary.points(factor))} at difficulty {number_text(factor)}.\n"
 }
 
 fn two_places(hundredths: i128) -> Text {
@@ -80,7 +81,7 @@ fn details(outcome: Outcome, terms: Terms) -> Text {
   var text = "{title(outcome.round)}: {scored} of {outcome.entries.size} judges scored."
   if outcome.verdict is :agreed(summary) | :too_wide(summary) {
     text += " Dropped {list_scores(summary.lowest + summary.highest)}."
-    text += " Spread {points(summary.spread)}, limit {points(terms.max_spread)}."
+    text += " Spread {number_text(summary.spread)}, limit {number_text(terms.max_spread)}."
   }
 
   for entry in outcome.entries {
@@ -92,7 +93,7 @@ fn details(outcome: Outcome, terms: Terms) -> Text {
 }
 
 fn list_scores(scores: [Score]) -> Text {
-  shown = scores.map(score => points(score))
+  shown = scores.map(score => number_text(score))
   match shown {
     [] => "none"
     [only] => only
@@ -107,7 +108,7 @@ table title(round: Round) -> Str {
 
 fn describe(entry: Entry) -> Text {
   match entry.mark {
-    :scored(score) => points(score)
+    :scored(score) => number_text(score)
     :missing(problem) if entry.slip is some(slip) and problem is not :rejected(:off_scale(_)) =>
       "no score ({explain(problem)}; earlier {explain(:rejected(:off_scale(slip)))})"
     :missing(problem) => "no score ({explain(problem)})"
@@ -123,11 +124,11 @@ fn explain(problem: Problem) -> Text {
     :unreadable => "sent a reply that isn't a valid score"
     :rejected(:other_ballot) => "sent a score for another round, run or performance"
     :rejected(:other_judge) => "sent a score under another name"
-    :rejected(:off_scale(score)) => "sent {points(score)}, which is off the scale"
+    :rejected(:off_scale(score)) => "sent {number_text(score)}, which is off the scale"
   }
 }
 
-fn points(score: Score) -> Text {
+fn number_text(score: Score) -> Text {
   // It's the score to three places, with nothing left off but zeros after the point.
   claim any zeros in ["", "0", "00", ".000"] {
     result.bytes + zeros.bytes == fixed_point_text(score.units, 3)

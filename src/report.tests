@@ -72,9 +72,9 @@ test "with too few scores, it says why each one is missing" {
 
 test "points always have two places, and the difficulty is shown as scores are" {
   summary = scoring.summarize([7, 7, 7], 1)
-  expect award_line(summary, 10) == "Points: 210.00 at difficulty 10.\n"
-  expect award_line(summary, 3.1) == "Points: 65.10 at difficulty 3.1.\n"
-  expect award_line(summary, 0.001) == "Points: 0.02 at difficulty 0.001.\n"
+  expect points_line(summary, 10) == "Points: 210.00 at difficulty 10.\n"
+  expect points_line(summary, 3.1) == "Points: 65.10 at difficulty 3.1.\n"
+  expect points_line(summary, 0.001) == "Points: 0.02 at difficulty 0.001.\n"
 }
 
 test "a score by hand is marked, in a review's notice and in a conclusion" {

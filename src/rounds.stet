@@ -85,10 +85,10 @@ pub spec fn has_own_hand_score(entry: Entry, by_hand: Map<Text, Score>) -> Bool 
 // after its answer. A request runs in a task of its own, so it's counted where it's started.
 spec fn pauses_allowed() -> Int { 3 * Pace.start_attempt.calls.size - pause_until.calls.size }
 
-// Returns an entry for each judge, as soon as all of them have scored or the time is up. A judge
-// who has a score in `by_hand` isn't asked.
+// Returns an entry for each name on the panel, as soon as all of those judges have scored or the
+// time is up. A judge who has a score in `by_hand` isn't asked.
 pub fn gather(
-  judges: [Text],
+  panel: [Text],
   ballot: Ballot,
   scale: Scale,
   deadline: MonotonicTime,
@@ -96,9 +96,9 @@ pub fn gather(
 ) -> List<Entry> {
   proved require every _, score in by_hand { scoring.is_on_scale(score, scale) }
 
-  claim if succeeds { result.size == judges.size }
+  claim if succeeds { result.size == panel.size }
   claim if succeeds {
-    every seat, entry in result { entry.judge == judges[seat] }
+    every seat, entry in result { entry.judge == panel[seat] }
   }
 
   // A score by hand goes to its own judge and no other, and that judge is never asked.
@@ -171,19 +171,19 @@ pub fn gather(
   claim never uses tasks.Tasks.wait except [Attempt.wait_until_follow_up_needed, Judges.ask]
   claim never uses Timer except [Judges.ask]
 
-  entries = ask_at_once(judges, ballot, scale, deadline, by_hand)
+  entries = ask_at_once(panel, ballot, scale, deadline, by_hand)
   stop_if_interrupted()
   entries
 }
 
 fn ask_at_once(
-  judges: [Text],
+  panel: [Text],
   ballot: Ballot,
   scale: Scale,
   deadline: MonotonicTime,
   by_hand: Map<Text, Score>,
 ) -> List<Entry> {
-  tasks.map(judges, judge => {
+  tasks.map(panel, judge => {
     if by_hand.get(judge) is some(score) {
       return Entry { judge, mark: :scored(score), is_by_hand: true }
     }

@@ -150,7 +150,7 @@ ErraticJudge is Judges {
   fn ask(edit self, judge: Str, ballot: Ballot, _scale: Scale, told: Score?) -> Judges.ask {
     turn = @turns.get(@requests.size) else Turn { steps: 0, says: :not_ready }
     ms = if turn.says is :not_ready_at_once { 0 } else { turn.steps * 50 }
-    score: Score = scoring.Points.units(@requests.size)
+    score: Score = scoring.Number.units(@requests.size)
     slip: Score = if turn.says is :same_slip { 11 } else { score + 65 }
     sent = Clock.monotonic()
     @requests.push(Request {

@@ -1,9 +1,10 @@
 // The arithmetic of one round: drop the extremes, average the rest and measure their spread.
 
-pub type Points = Decimal(3)
-pub type Score = Points where it >= 0
+// Every score, limit and factor has at most three decimal places.
+pub type Number = Decimal(3)
+pub type Score = Number where it >= 0
 
-pub type AboveZero = Points where it > 0
+pub type AboveZero = Number where it > 0
 
 // The scores that a judge may give.
 pub data Scale { max_score: AboveZero? = none, step: AboveZero? = none }
@@ -11,7 +12,7 @@ pub data Scale { max_score: AboveZero? = none, step: AboveZero? = none }
 // How many scores are dropped at each end.
 pub type Drop = Int where 0 <= it <= 5
 
-pub type Difficulty = Points where 0 < it <= 10
+pub type Difficulty = Number where 0 < it <= 10
 
 // `lowest` and `highest` are the scores that were dropped. Each list has its lowest score first.
 pub data Summary {
@@ -45,7 +46,7 @@ spec fn is_rounded_mean(average: Score, scores: [Score]) -> Bool {
 
 // Whether `hundredths` is the scores' exact mean times 3 times the difficulty, to the nearest
 // hundredth, with a half rounded up. Both sides are in millionths, times the number of scores.
-spec fn is_rounded_award(hundredths: Int, scores: [Score], difficulty: Difficulty) -> Bool {
+spec fn is_rounded_points(hundredths: Int, scores: [Score], difficulty: Difficulty) -> Bool {
   exact = scores.sum(score => score.units) * 3 * difficulty.units
   excess = hundredths * 10_000 * scores.size - exact
   -5000 * scores.size < excess <= 5000 * scores.size
@@ -105,12 +106,12 @@ fn mean(scores: [Score]) -> Score {
   claim scores.any(score => score <= result) and scores.any(score => score >= result)
 
   count = i128(scores.size)
-  Points.units(Int((2 * total(scores) + count) / (2 * count)))
+  Number.units(Int((2 * total(scores) + count) / (2 * count)))
 }
 
 // The points for a performance, in hundredths. The largest scores earn more than an Int can hold.
-pub fn Summary.award(self, difficulty: Difficulty) -> i128 {
-  claim is_rounded_award(result, @kept, difficulty)
+pub fn Summary.points(self, difficulty: Difficulty) -> i128 {
+  claim is_rounded_points(result, @kept, difficulty)
   claim result >= 0
 
   // This starts from the total, since the average has already been rounded.

@@ -34,19 +34,19 @@ test "the average is rounded to the nearest thousandth, and a half goes up" {
 }
 
 test "the largest scores don't overflow" {
-  top: Score = Points.units(Int.max_value())
+  top: Score = Number.units(Int.max_value())
   expect summarize([top, top, top, top, top], 1).average == top
 }
 
 test "points are rounded once, from the exact average, and a half goes up" {
-  expect summarize([0, 7, 7.5, 10], 1).award(3.1) == 6743
-  expect summarize([7, 7, 7.5], 0).award(10) == 21_500  // The rounded average would make 215.01.
-  expect summarize([0, 0, 4.999], 0).award(0.001) == 0
+  expect summarize([0, 7, 7.5, 10], 1).points(3.1) == 6743
+  expect summarize([7, 7, 7.5], 0).points(10) == 21_500  // The rounded average would make 215.01.
+  expect summarize([0, 0, 4.999], 0).points(0.001) == 0
 }
 
 test "the largest scores earn their points in full" {
-  top: Score = Points.units(Int.max_value())
-  expect summarize([top, top, top, top], 0).award(10) == 3 * i128(Int.max_value())
+  top: Score = Number.units(Int.max_value())
+  expect summarize([top, top, top, top], 0).points(10) == 3 * i128(Int.max_value())
 }
 
 test "a score is on the scale up to its maximum, in whole steps" {
