@@ -32,8 +32,6 @@ fn read_score(score: Str) -> Score? {
   )?.score
 }
 
-test "a ballot is sent as JSON" { expect json.encode(review) == review_json }
-
 test "a score is read exactly" {
   expect read_score("7.125") == 7.125
   expect read_score("7.50000") == 7.5

@@ -38,11 +38,14 @@ pub Devices is Judges {
     sent = web.Client { site, network: web.Network { connect_timeout } }.send("/", request)
     match sent {
       :response(response) if response.status == 200 => read_reply(response.body)
-      :response(web.Response { status, .. }) | :too_large(status, :body) =>
-        :no_score(problem_with(status))
+      :response(response) => :no_score(problem_with(response.status))
+
+      // Only a 200 needs its body, so any other status is reported however large its body is.
+      :too_large(status, part) =>
+        :no_score(if status != 200 and part is :body { problem_with(status) } else { :unreadable })
       :timed_out | :canceled(_) => :no_score(:no_answer)
       :truncated(_, :timed_out | :stalled | :out_of_time) => :no_score(:no_answer)
-      :too_large(_, _) | :truncated(_, _) => :no_score(:unreadable)
+      :truncated(_, _) => :no_score(:unreadable)
       :not_sent(:timed_out) => :no_score(:unreachable("couldn't connect in time"))
       :not_sent(_) | :lost(_) | :invalid(_) => :no_score(:unreachable(sent.describe()))
     }
@@ -71,9 +74,8 @@ fn read_reply(body: [u8]) -> Judges.ask {
   :replied(json.decode<Reply>(body) catch _ { return :no_score(:unreadable) })
 }
 
-// Why a response with this status has no score, when its body isn't read.
+// Why a response whose status isn't 200 has no score.
 table problem_with(status: u16) -> Problem {
-  200  => :unreadable
   202  => :not_ready
   else => :bad_status(status)
 }

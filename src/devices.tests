@@ -23,6 +23,11 @@ test "the ballot is posted to the judge's address, and a 200 holds the reply" {
   expect request.body == ballot_json.bytes
 }
 
+test "a review's request names its round" {
+  expect request_body(Ballot { ..ballot, round: :review }, Scale {}, none)
+    == `{"run":"r1","performance":"dive-7","round":"review"}`
+}
+
 test "a request has each part of the scale that was given" {
   (scale, fields): (Scale, Str) = each(
     (Scale { max_score: 10, step: 0.5 }, `,"max_score":10,"step":0.5}`),
@@ -60,6 +65,11 @@ test "a reply that time cut short is late, and one that broke off is unreadable"
   expect answer_to(:truncated(200, each(:timed_out, :stalled, :out_of_time)))
     == :no_score(:no_answer)
   expect answer_to(:truncated(200, each(:ended_early, :bad_framing))) == :no_score(:unreadable)
+}
+
+test "a response that's too large in anything but its body is unreadable, whatever its status" {
+  expect answer_to(:too_large(each(200, 202, 503), each(:headers, :memory)))
+    == :no_score(:unreadable)
 }
 
 type Status = u16 where 200 <= it <= 599
