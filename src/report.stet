@@ -84,11 +84,7 @@ fn details(outcome: Outcome, terms: Terms) -> Text {
     text += " Spread {number_text(summary.spread)}, limit {number_text(terms.max_spread)}."
   }
 
-  for entry in outcome.entries {
-    text += "\n  {entry.judge}: {describe(entry)}"
-    if entry.is_by_hand { text += " (by hand)" }
-  }
-
+  for entry in outcome.entries { text += "\n  {judge_line(entry)}" }
   text
 }
 
@@ -106,13 +102,16 @@ table title(round: Round) -> Str {
   :review => "Review"
 }
 
-fn describe(entry: Entry) -> Text {
-  match entry.mark {
+fn judge_line(entry: Entry) -> Text {
+  said = match entry.mark {
+    :scored(score) if entry.is_by_hand => "{number_text(score)} (by hand)"
     :scored(score) => number_text(score)
     :missing(problem) if entry.slip is some(slip) and problem is not :rejected(:off_scale(_)) =>
-      "no score ({explain(problem)}; earlier {explain(:rejected(:off_scale(slip)))})"
+      "no score ({explain(problem)}; earlier {explain_slip(slip)})"
     :missing(problem) => "no score ({explain(problem)})"
   }
+
+  "{entry.judge}: {said}"
 }
 
 fn explain(problem: Problem) -> Text {
@@ -124,15 +123,17 @@ fn explain(problem: Problem) -> Text {
     :unreadable => "sent a reply that isn't a valid score"
     :rejected(:other_ballot) => "sent a score for another round, run or performance"
     :rejected(:other_judge) => "sent a score under another name"
-    :rejected(:off_scale(score)) => "sent {number_text(score)}, which is off the scale"
+    :rejected(:off_scale(slip)) => explain_slip(slip)
   }
 }
 
-fn number_text(score: Score) -> Text {
-  // It's the score to three places, with nothing left off but zeros after the point.
+fn explain_slip(slip: Score) -> Text { "sent {number_text(slip)}, which is off the scale" }
+
+fn number_text(number: Score) -> Text {
+  // It's the number to three places, with nothing left off but zeros after the point.
   claim any zeros in ["", "0", "00", ".000"] {
-    result.bytes + zeros.bytes == fixed_point_text(score.units, 3)
+    result.bytes + zeros.bytes == fixed_point_text(number.units, 3)
   }
 
-  score.text().without_trailing_zeros()
+  number.text().without_trailing_zeros()
 }

@@ -84,3 +84,15 @@ test "a score by hand is marked, in a review's notice and in a conclusion" {
   expect review_notice("dive-7", outcome, terms).lines()[2..] == listed
   expect conclusion("dive-7", outcome, terms, none).lines()[2..] == listed
 }
+
+test "a judge's slip follows any other problem, and goes once they have scored" {
+  (mark, line): (Mark, Str) = each(
+    (
+      :missing(:not_ready),
+      "ed: no score (still deciding; earlier sent 65, which is off the scale)",
+    ),
+    (:missing(:rejected(:off_scale(65))), "ed: no score (sent 65, which is off the scale)"),
+    (:scored(6.5), "ed: 6.5"),
+  )
+  expect judge_line(Entry { judge: "ed", mark, slip: 65 }) == line
+}
