@@ -14,53 +14,12 @@ import web
 import ./contest { Outcome, Terms }
 import ./devices { Devices }
 import ./hand_scores
+import ./options { Name, Options }
+import ./output
 import ./report
 import ./rounds { Judges }
-import ./scoring { AboveZero, Difficulty, Scale, Score }
+import ./scoring { Scale }
 import ./waits
-
-// Gathers the judges' scores for one performance, and holds one review if they disagree too widely.
-// Numbers have at most three decimal places. A score that's off the scale of --max-score and --step
-// doesn't count, and that judge's later requests in the round carry the latest one as "refused".
-// A device that still has that score should tell its judge, and send the correction in its place.
-data Options {
-  panel: cli.File,          // a JSON file with each judge's name and URL
-  performance: Name,        // what the judges are asked to score
-  deadline: TimeAllowed,    // how long each round stays open, such as 30s
-  max_spread: Score,        // the widest spread that needs no review
-  max_score: AboveZero?,    // a judge whose score is above this is asked again
-  step: AboveZero?,         // a judge whose score isn't a multiple of this is asked again
-  drop: scoring.Drop = 1,   // how many of the lowest scores to drop, and of the highest
-  difficulty: Difficulty?,  // adds points to a result: the average times 3 times this factor
-  // the scores a round needs: 4 by default, or 3 for a panel of three. With a --drop N of 2 or
-  // more, it's 2N + 2, or 2N + 1 for a panel of that size, which is the fewest allowed
-  min_scores: contest.Quorum?,
-  // a judge's first-round score, entered by hand, as in ed=7.5. Give it at most once for each
-  // judge. Their device is then only asked in a review, where this score doesn't count
-  score: List<cli.AnyText>,
-}
-  where min_scores is not some(count) or count > 2 * drop,
-    "--min-scores: must be more than twice --drop",
-    max_score is not some(top) or Scale { step }.allows(top),
-    "--step: the maximum score must be a multiple of it"
-
-Options is cli.Cli {
-  panel as "PANEL"
-  performance as "PERFORMANCE"
-  deadline as "--deadline TIME"
-  max_spread as "--max-spread POINTS"
-  max_score as "--max-score POINTS"
-  step as "--step POINTS"
-  difficulty as "--difficulty FACTOR"
-  score as "--score NAME=POINTS"
-}
-
-type TimeAllowed = Duration where it > 0s, "must be longer than 0s"
-
-// The report has a line for each name.
-type Name = Text
-  where not it.is_blank() and not it.chars.any(c => c.is_unsafe_to_print()),
-    "can't be blank or have control characters"
 
 data PanelFile is Json { judges: List<Seat> }
 data Seat is Json { name: Name, url: system.Setting }
@@ -70,14 +29,6 @@ data Seat is Json { name: Name, url: system.Setting }
 const grace = 10s
 
 data BadPanel { reason: LogLine }
-
-table Ending  | exit_code: u8 {
-  agreed      | 0
-  no_result   | 1
-  bad_setup   | 2
-  flagged     | 3
-  output_lost | 4
-}
 
 fn load_panel(min_scores: Int) -> (contest.Panel, Devices) {
   // The panel is the file's judges, and each has a device.
@@ -129,47 +80,11 @@ fn consult_panel(performance: Str, terms: Terms, take devices: Devices) -> Outco
   with Http = client.new_pool(quiet: true) {
     with Judges = take devices {
       contest.judge_performance(terms, run, performance, opening => {
-        io.print_error(report.review_notice(performance, opening, terms))
+        output.announce_review(performance, opening, terms)
       })
     }
   }
 }
-
-fn publish(performance: Str, outcome: Outcome, terms: Terms, difficulty: Difficulty?) -> Ending {
-  // These are the exit codes in README.md. A result is always written, unless that fails.
-  claim result.exit_code == match outcome.verdict {
-    :too_few => 1
-    :agreed(_) => if io.write_stdout returned _ { 0 } else { 4 }
-    :too_wide(_) => if io.write_stdout returned _ { 3 } else { 4 }
-  }
-
-  claim io.write_stdout.calls.size == if outcome.verdict is :too_few { 0 } else { 1 }
-
-  // What doesn't reach standard output goes to standard error.
-  claim io.write_stdout returned _
-    or (last report.conclusion(performance, outcome, terms, difficulty) returned whole
-      and any io.print_error(shown) returned _ { shown.ends_with(whole) })
-
-  text = report.conclusion(performance, outcome, terms, difficulty)
-  ending: Ending = match outcome.verdict {
-    :agreed(_) => :agreed
-    :too_wide(_) => :flagged
-    :too_few => {
-      io.print_error(text)
-      return :no_result
-    }
-  }
-
-  // The judges can't be asked for the same scores again, so the result is shown where it can be.
-  io.write_stdout("{text}\n") catch e {
-    io.print_error("panel: couldn't write the result: {e}\n{text}")
-    return :output_lost
-  }
-
-  ending
-}
-
-fn explain_interruption(performance: Str) { io.print_error(report.interruption(performance)) }
 
 spec fn catches_signals() -> Bool { Signals.catch called and Signals.release never called }
 
@@ -249,7 +164,7 @@ fn main() -> u8 {
   }
 
   // Once the judging has ended, the run can only end by publishing that outcome, with its code.
-  claim before publish(_, published, _, _) {
+  claim before output.publish(_, published, _, _) {
     last contest.judge_performance returned judged and published == judged
   }
 
@@ -258,14 +173,14 @@ fn main() -> u8 {
       or ((load_panel failed _ or hand_scores.parse failed _)
         and contest.judge_performance never called
         and code == 2)
-      or (last publish returned ending and code == ending.exit_code)
+      or (last output.publish returned ending and code == ending.exit_code)
   }
 
   // Otherwise its options were refused, or it was interrupted and says so. There's no result.
   claim if succeeds {
     cli.read<Options> failed _
       or ((load_panel failed _ or contest.judge_performance failed _)
-        and explain_interruption called
+        and output.explain_interruption called
         and Signals.exit_with_signal called)
   }
 
@@ -278,22 +193,24 @@ fn main() -> u8 {
   }
 
   // Ending by the signal is the last thing that it does, so the explanation has to come first.
-  claim before Signals.exit_with_signal(_) { explain_interruption called and io.print_error called }
+  claim before Signals.exit_with_signal(_) {
+    output.explain_interruption called and io.print_error called
+  }
 
   // Signals are caught for as long as the run could be waiting for a file, a judge or its reader.
   claim never uses files except [load_panel]
   claim never uses network except [contest.judge_performance]
   claim before load_panel(_) { catches_signals() }
   claim before contest.judge_performance(_, _, _, _) { catches_signals() }
-  claim before publish(_, _, _, _) { catches_signals() }
+  claim before output.publish(_, _, _, _) { catches_signals() }
 
   options = cli.read<Options>("panel") catch e { return cli.report(e) }
   (_, signal) = sockets.until_signal([:int, :term, :hup], grace, () => {
     fewest = options.min_scores else scoring.fewest_scores(options.drop)
     (panel, devices) = load_panel(fewest) catch e {
       // A signal stops the reading too, and then there may be nothing wrong with the file.
-      if tasks.is_canceled() { return explain_interruption(options.performance) }
-      tasks.quit(io.report(Ending.bad_setup.exit_code, "panel: {e.reason}"))
+      if tasks.is_canceled() { return output.explain_interruption(options.performance) }
+      tasks.quit(io.report(output.Ending.bad_setup.exit_code, "panel: {e.reason}"))
     }
 
     scale = Scale { max_score: options.max_score, step: options.step }
@@ -301,7 +218,7 @@ fn main() -> u8 {
     by_hand = hand_scores.parse(entered, panel, scale) catch e {
       argument = system.unquoted_line("\"{e.argument}\"")
       message: LogLine = "panel: --score {argument}: {e.mistake.reason}"
-      tasks.quit(io.report(Ending.bad_setup.exit_code, message))
+      tasks.quit(io.report(output.Ending.bad_setup.exit_code, message))
     }
 
     // The difficulty is left out, so that it can't decide a review or a flag.
@@ -316,12 +233,13 @@ fn main() -> u8 {
     }
 
     outcome = consult_panel(options.performance, terms, devices) catch waits.Interrupted(_) {
-      return explain_interruption(options.performance)
+      return output.explain_interruption(options.performance)
     }
 
     // The judging is over, so a signal no longer changes how the run ends. It has to end in here,
     // since a signal after `until_signal` would kill it with its result already written.
-    ending = as_cleanup(() => publish(options.performance, outcome, terms, options.difficulty))
+    ending =
+      as_cleanup(() => output.publish(options.performance, outcome, terms, options.difficulty))
     tasks.quit(ending.exit_code)
   })
 
