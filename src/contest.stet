@@ -24,10 +24,11 @@ pub type Verdict = agreed(Summary) | too_wide(Summary) | too_few
 // How one round ended. A review that's `too_wide` is the result that's flagged for the head judge.
 pub data Outcome { round: Round, entries: List<Entry>, verdict: Verdict }
 
-// The fewest scores may leave only one once the extremes are dropped, and one shows no spread.
+// The fewest scores may leave only one once the extremes are dropped, and one shows no spread. So
+// a round needs one more, if the panel has that many.
 pub fn default_quorum(panel_size: Int, drop: Drop) -> Quorum {
   fewest = scoring.fewest_scores(drop)
-  if panel_size == fewest { fewest } else { fewest + 1 }
+  if panel_size > fewest { fewest + 1 } else { fewest }
 }
 
 // Returns the first two names that are the same, apart from spaces and letter case.

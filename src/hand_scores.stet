@@ -1,4 +1,5 @@
 // The scores that the head judge enters with --score, for judges whose devices are down.
+import system
 import ./scoring { Number, Scale, Score }
 
 pub table Mistake | reason: LogLine {
@@ -10,6 +11,13 @@ pub table Mistake | reason: LogLine {
 }
 
 pub data BadScore { argument: Text, mistake: Mistake }
+
+BadScore is Shown {
+  fn text(self) -> LogLine {
+    quoted = system.unquoted_line("\"{@argument}\"")  // A log would escape these quotes.
+    "--score {quoted}: {@mistake.reason}"
+  }
+}
 
 spec fn name_in(argument: Str) -> Str { argument.cut_last('=').0 }
 

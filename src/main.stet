@@ -1,90 +1,27 @@
 // panel PANEL PERFORMANCE --deadline TIME --max-spread POINTS
 //
-// Gathers a panel's scores for one performance. Only a result goes to standard output.
+// Gathers a panel's scores for one performance. This file runs the steps in order, and decides what
+// a signal does to each.
 import cli
 import client
 import io
-import json { Json }
-import settings
 import sockets
-import system
 import tasks
 import uuid
-import web
 import ./contest { Outcome, Terms }
 import ./devices { Devices }
 import ./hand_scores
-import ./options { Name, Options }
+import ./options { Options }
 import ./output
+import ./panel_file { BadPanel }
 import ./report
 import ./rounds { Judges }
-import ./scoring { Scale }
-import ./waits
-
-data PanelFile is Json { judges: List<Seat> }
-data Seat is Json { name: Name, url: system.Setting }
+import ./setup { Setup }
+import ./waits { Interrupted }
 
 // How long a run may take to stop after a signal. It outlasts the 5 s that `as_cleanup` gives a
 // result to be written, so that one which is stuck can still go to standard error.
 const grace = 10s
-
-data BadPanel { reason: LogLine }
-
-fn load_panel(min_scores: Int) -> (contest.Panel, Devices) {
-  // The panel is the file's judges, and each has a device.
-  claim if succeeds {
-    any settings.read_json<PanelFile>(_) returned listed {
-      result.0 == listed.judges.map(seat => Text(seat.name))
-    }
-  }
-
-  claim if succeeds {
-    every name in result.0 { result.1.sites.has(name) }
-  }
-
-  file = settings.load(
-    () => settings.read_json<PanelFile>(cli.given<Options>().panel.path())
-  ) catch e {
-    fail BadPanel { reason: "{e}" }
-  }
-
-  names: List<Text> = file.judges.map(seat => Text(seat.name))
-  if contest.find_namesakes(names) is some((earlier, later)) {
-    // A log would escape their quotes.
-    both = system.unquoted_line("\"{earlier}\" and \"{later}\"")
-    fail BadPanel { reason: "two judges have the same name: {both}" }
-  }
-
-  if names.size < min_scores {
-    fail BadPanel {
-      reason: "a round needs {min_scores} scores, but the panel has only {names.size}",
-    }
-  }
-
-  var sites = Map<Text, web.Site>()
-  for seat in file.judges {
-    url = settings.parse_url(seat.url)
-      else fail BadPanel { reason: "the url of {seat.name} isn't an http or https address" }
-    sites[seat.name] = web.site(url) catch e {
-      fail BadPanel { reason: "the url of {seat.name} can't be used: {e}" }
-    }
-  }
-
-  (names, Devices { sites })
-}
-
-fn consult_panel(performance: Str, terms: Terms, take devices: Devices) -> Outcome {
-  run = "{uuid.v4(Random.bytes(16))}"
-
-  // The report says why a judge couldn't be reached, so each failed try needn't be logged.
-  with Http = client.new_pool(quiet: true) {
-    with Judges = take devices {
-      contest.judge_performance(terms, run, performance, opening => {
-        output.announce_review(performance, opening, terms)
-      })
-    }
-  }
-}
 
 spec fn catches_signals() -> Bool { Signals.catch called and Signals.release never called }
 
@@ -112,8 +49,8 @@ fn main() -> u8 {
         and used.drop == given.drop
         and used.min_scores == (given.min_scores else usual_quorum(used.panel.size, given.drop))
     })
-      and last load_panel returned loaded
-      and used.panel == loaded.0
+      and last setup.check returned checked
+      and used.panel == checked.terms.panel
   }
 
   // The scores by hand are those of --score, checked against that panel and scale.
@@ -170,16 +107,14 @@ fn main() -> u8 {
 
   claim before tasks.Exit.quit(code) {
     cli.read<Options> never returned _  // as with --help
-      or ((load_panel failed _ or hand_scores.parse failed _)
-        and contest.judge_performance never called
-        and code == 2)
+      or (setup.check failed _ and contest.judge_performance never called and code == 2)
       or (last output.publish returned ending and code == ending.exit_code)
   }
 
   // Otherwise its options were refused, or it was interrupted and says so. There's no result.
   claim if succeeds {
     cli.read<Options> failed _
-      or ((load_panel failed _ or contest.judge_performance failed _)
+      or ((setup.check failed BadPanel(_) or contest.judge_performance failed _)
         and output.explain_interruption called
         and Signals.exit_with_signal called)
   }
@@ -198,52 +133,47 @@ fn main() -> u8 {
   }
 
   // Signals are caught for as long as the run could be waiting for a file, a judge or its reader.
-  claim never uses files except [load_panel]
+  claim never uses files except [panel_file.read]
   claim never uses network except [contest.judge_performance]
-  claim before load_panel(_) { catches_signals() }
+  claim before panel_file.read { catches_signals() }
   claim before contest.judge_performance(_, _, _, _) { catches_signals() }
   claim before output.publish(_, _, _, _) { catches_signals() }
 
   options = cli.read<Options>("panel") catch e { return cli.report(e) }
   (_, signal) = sockets.until_signal([:int, :term, :hup], grace, () => {
-    fewest = options.min_scores else scoring.fewest_scores(options.drop)
-    (panel, devices) = load_panel(fewest) catch e {
-      // A signal stops the reading too, and then there may be nothing wrong with the file.
-      if tasks.is_canceled() { return output.explain_interruption(options.performance) }
-      tasks.quit(io.report(output.Ending.bad_setup.exit_code, "panel: {e.reason}"))
-    }
-
-    scale = Scale { max_score: options.max_score, step: options.step }
-    entered = options.score.map(argument => argument.text())
-    by_hand = hand_scores.parse(entered, panel, scale) catch e {
-      argument = system.unquoted_line("\"{e.argument}\"")
-      message: LogLine = "panel: --score {argument}: {e.mistake.reason}"
-      tasks.quit(io.report(output.Ending.bad_setup.exit_code, message))
-    }
-
-    // The difficulty is left out, so that it can't decide a review or a flag.
-    terms = Terms {
-      panel,
-      time_allowed: options.deadline,
-      max_spread: options.max_spread,
-      scale,
-      drop: options.drop,
-      min_scores: options.min_scores else contest.default_quorum(panel.size, options.drop),
-      by_hand,
-    }
-
-    outcome = consult_panel(options.performance, terms, devices) catch waits.Interrupted(_) {
-      return output.explain_interruption(options.performance)
-    }
-
-    // The judging is over, so a signal no longer changes how the run ends. It has to end in here,
-    // since a signal after `until_signal` would kill it with its result already written.
-    ending =
-      as_cleanup(() => output.publish(options.performance, outcome, terms, options.difficulty))
-    tasks.quit(ending.exit_code)
+    run_and_quit(options) catch Interrupted(_) { output.explain_interruption(options.performance) }
   })
 
   received = signal else panic("only a signal interrupts the run")
   Signals.exit_with_signal(received)  // Shells expect a program to end by the signal it got.
   received.exit_code()
+}
+
+// Ends the program, unless it fails because a signal came before the judging ended.
+fn run_and_quit(options: Options) {
+  Setup { terms, devices } = setup.check(options) catch e {
+    // A signal stops the reading of the file too, and then there may be nothing wrong with it.
+    if e is BadPanel(_) { waits.stop_if_interrupted() }
+    tasks.quit(output.explain_bad_setup("{e}"))
+  }
+
+  outcome = consult_panel(options.performance, terms, devices)
+
+  // The judging is over, so a signal no longer changes how the run ends. It has to end in here,
+  // since a signal after `until_signal` would kill it with its result already written.
+  ending = as_cleanup(() => output.publish(options.performance, outcome, terms, options.difficulty))
+  tasks.quit(ending.exit_code)
+}
+
+fn consult_panel(performance: Str, terms: Terms, take devices: Devices) -> Outcome {
+  run = "{uuid.v4(Random.bytes(16))}"
+
+  // The report says why a judge couldn't be reached, so each failed try needn't be logged.
+  with Http = client.new_pool(quiet: true) {
+    with Judges = take devices {
+      contest.judge_performance(terms, run, performance, opening => {
+        output.announce_review(performance, opening, terms)
+      })
+    }
+  }
 }

@@ -51,6 +51,10 @@ pub fn publish(
   ending
 }
 
+pub fn explain_bad_setup(mistake: LogLine) -> u8 {
+  io.report(Ending.bad_setup.exit_code, "panel: {mistake}")
+}
+
 pub fn explain_interruption(performance: Str) { io.print_error(report.interruption(performance)) }
 
 pub fn announce_review(performance: Str, opening: Outcome, terms: Terms) {
