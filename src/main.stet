@@ -31,7 +31,7 @@ spec fn usual_quorum(panel_size: Int, drop: Int) -> Int {
   fewest + if panel_size == fewest { 0 } else { 1 }
 }
 
-fn main() -> u8 {
+pub fn main() -> u8 {
   // The judging happens once, and a result is only written if it ran to its end with enough scores.
   claim contest.judge_performance.calls.size <= 1
   claim before io.write_stdout(_) {

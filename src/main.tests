@@ -1,78 +1,26 @@
 // These tests run the real main against fake devices, on a simulated network and clock.
-import json
 import sim
 import tasks
 import unix
 import server/scenarios {
   CommandResult, FakeResponse, HostProcess, PeerRequest, Peers, peer_address, run_command, set_peer,
-  start_command, wait, write_file,
+  start_command, wait,
 }
 import ./model
+import ./scenes/commands {
+  by_hand, dive, diving, expect_bad_setup, expect_unreachable_panel, review_notice, with_judges,
+  with_panel, with_seats, write_panel, write_unreachable_panel,
+}
+import ./scenes/fake_devices { Answer, FakeDevices, five, reply, seven }
 
 with scenarios
-
-// ## The fake devices
-
-const names = ["ann", "bo", "cy", "di", "ed"]
-const seven = ["ann", "bo", "cy", "di", "ed", "flo", "gus"]
-
-// `scores` has each judge's score by round. A judge who has none there is still deciding. Ed's
-// first requests get `eds_slips` instead, one each and at once.
-shared type FakeDevices {
-  scores: Map<(Text, Text), Text> = Map(),
-  eds_slips: List<Text> = [],
-  delays_ms: Map<Text, Int> = Map(),
-  runs: Set<Text> = Set(),
-  bodies: List<(Text, Text)> = [],              // each request, after its judge's name
-  asked_at: Map<(Text, Text), Moment> = Map(),  // each judge's latest request, by round
-}
-
-FakeDevices is Peers {
-  fn respond(edit self, request: PeerRequest) -> FakeResponse {
-    @runs.add(request.text_at("run"))
-    @bodies.push((request.peer, request.body))
-    @asked_at[(request.peer, request.text_at("round"))] = request.at
-    if request.peer == "ed" and not @eds_slips.is_empty() {
-      return reply(request.body, "ed", @eds_slips.remove(0))
-    }
-
-    score = @scores.get((request.peer, request.text_at("round")))
-      else return FakeResponse { status: 202 }
-    delay_ms = @delays_ms.get(request.peer) else 0
-    FakeResponse { ..reply(request.body, request.peer, score), delay_ms }
-  }
-}
-
-fn reply(ballot: Str, judge: Str, score: Str) -> FakeResponse {
-  FakeResponse { body: `{"ballot":` + "{ballot},\"judge\":\"{judge}\",\"score\":{score}\}" }
-}
-
-with Peers = FakeDevices {}
-
-// Gives out the scores, which have spaces between them, in the panel's order.
-fn enter_scores(round: Str, scores: Str) {
-  for seat, score in scores.words().list() { Peers.scores[(seven[seat], round)] = score }
-}
-
-fn panel_file(seats: [(Str, Text)]) -> Text {
-  judges = seats.map(((name, url)) => json.object().put("name", name).put("url", url).finish())
-  json.object().raw_list("judges", judges).finish()
-}
-
-fn with_panel(scene: fn()) { with_judges(names, scene) }
-
-fn with_judges(judges: [Str], scene: fn()) {
-  panel = panel_file(judges.map(name => (name, peer_address(name))))
-  scenarios.run(main, autostart: false, files: [("panel.json", panel)], scene)
-}
-
-const dive = "panel.json dive-7 --deadline 5s --max-spread 1.5"
+with Peers = FakeDevices.new()
 
 // ## Results
 
 test "a panel that agrees gives a result" {
   with_panel(() => {
-    enter_scores("first", "7.5 9 6 8 7")
+    Peers.enter_scores("first", "7.5 9 6 8 7")
     expected = """
       dive-7: 7.5
       First round: 5 of 5 judges scored. Dropped 6 and 9. Spread 1, limit 1.5.
@@ -89,13 +37,13 @@ test "a panel that agrees gives a result" {
 
 test "a review gives the result, and is flagged if it's still too wide" {
   with_panel(() => {
-    enter_scores("first", "1 3 5 7 9")
-    enter_scores("review", "6 6 6.5 7 7")
+    Peers.enter_scores("first", "1 3 5 7 9")
+    Peers.enter_scores("review", "6 6 6.5 7 7")
     settled = run_command(dive)
     expect settled.exit_code == 0 and settled.stdout.starts_with("dive-7: 6.5\nReview: 5 of 5")
     expect settled.stderr.starts_with("dive-7: the spread is too wide, so a review is open for 5s")
 
-    enter_scores("review", "2 4 6 8 10")
+    Peers.enter_scores("review", "2 4 6 8 10")
     flagged = run_command(dive)
     expect flagged.exit_code == 3 and flagged.stdout.starts_with("dive-7: FLAGGED")
   })
@@ -103,8 +51,8 @@ test "a review gives the result, and is flagged if it's still too wide" {
 
 test "a flagged result's first line calls its number the average" {
   with_panel(() => {
-    enter_scores("first", "1 3 5 7 9")
-    enter_scores("review", "5 6 7 8.5 9")
+    Peers.enter_scores("first", "1 3 5 7 9")
+    Peers.enter_scores("review", "5 6 7 8.5 9")
     result = run_command(dive)
     expect result.exit_code == 3
     expect result.stdout.lines()[..2] == [
@@ -116,7 +64,7 @@ test "a flagged result's first line calls its number the average" {
 
 test "too few scores give an explanation and no result" {
   with_panel(() => {
-    enter_scores("first", "7 7 7 7")
+    Peers.enter_scores("first", "7 7 7 7")
     set_peer("cy", :stall)
     set_peer("di", :status(500))
     explanation = """
@@ -135,8 +83,8 @@ test "too few scores give an explanation and no result" {
 
 test "a split review that two of five judges miss gives no result, unless three scores will do" {
   with_panel(() => {
-    enter_scores("first", "1 3 5 7 9")
-    enter_scores("review", "1 5 9")
+    Peers.enter_scores("first", "1 3 5 7 9")
+    Peers.enter_scores("review", "1 5 9")
     result = run_command(dive)
     expect result.exit_code == 1 and result.stdout == ""
     expect result.stderr.contains("no result, as a round needs at least 4 scores\nReview: 3 of 5")
@@ -146,33 +94,21 @@ test "a split review that two of five judges miss gives no result, unless three 
   })
 }
 
-fn write_unreachable_panel(judges: [Str]) {
-  seats = List.filled_by(judges.size, seat => (judges[seat], "http://127.0.0.1:1/{seat}"))
-  write_file("panel.json", panel_file(seats))
-}
-
-// Runs a short round with these judges, none of whom can be reached.
-fn expect_unreachable_panel(judges: [Str], options: Str, exit_code: Int, message: Str) {
-  write_unreachable_panel(judges)
-  result = run_command("panel.json dive-7 --deadline 300ms --max-spread 1.5 {options}")
-  expect result.exit_code == exit_code and result.stdout == "" and result.stderr.contains(message)
-}
-
 test "a round needs four scores by default, or three from a panel of three" {
   with_panel(() => {
-    expect_unreachable_panel(names, "", 1, "at least 4 scores")
-    expect_unreachable_panel(names, "--min-scores 3", 1, "at least 3 scores")
-    expect_unreachable_panel(names[..4], "", 1, "at least 4 scores")
-    expect_unreachable_panel(names[..3], "", 1, "at least 3 scores")
-    expect_unreachable_panel(names[..3], "--min-scores 4", 2, "needs 4 scores")
-    expect_unreachable_panel(names[..2], "", 2, "needs 3 scores, but the panel has only 2")
+    expect_unreachable_panel(five, "", 1, "at least 4 scores")
+    expect_unreachable_panel(five, "--min-scores 3", 1, "at least 3 scores")
+    expect_unreachable_panel(five[..4], "", 1, "at least 4 scores")
+    expect_unreachable_panel(five[..3], "", 1, "at least 3 scores")
+    expect_unreachable_panel(five[..3], "--min-scores 4", 2, "needs 4 scores")
+    expect_unreachable_panel(five[..2], "", 2, "needs 3 scores, but the panel has only 2")
     expect run_command("--help").stdout.contains("4 by default, or 3 for a panel of three")
   })
 }
 
 test "the head judge can ask for more scores than the default" {
   with_panel(() => {
-    enter_scores("first", "7 7 7 7")
+    Peers.enter_scores("first", "7 7 7 7")
     expect run_command("{dive} --min-scores 4").exit_code == 0
     expect run_command("{dive} --min-scores 5").exit_code == 1
   })
@@ -180,7 +116,7 @@ test "the head judge can ask for more scores than the default" {
 
 test "a device that comes back before the deadline is counted" {
   with_panel(() => {
-    enter_scores("first", "7 7 7 7 8")
+    Peers.enter_scores("first", "7 7 7 7 8")
     set_peer("ed", each(:down, :drop, :stall, :status(503)))
     process = start_command(dive)
     wait(2s)
@@ -192,11 +128,11 @@ test "a device that comes back before the deadline is counted" {
 test "a device that loses its requests until late in the round is asked again" {
   (deadline, back_at): (Duration, Duration) = each((30s, 23s), (2s, 900ms))
   with_panel(() => {
-    enter_scores("first", "6 7 7.5 8 7")
-    Peers.delays_ms["ed"] = 3_600_000
+    Peers.enter_scores("first", "6 7 7.5 8 7")
+    Peers.silent.add("ed")
     process = start_command("panel.json dive-7 --deadline {deadline} --max-spread 1.5")
     wait(back_at)
-    Peers.delays_ms["ed"] = 0
+    Peers.silent.clear()
     expect process.wait_for_exit(deadline) == 0
     expect process.stdout().lines()[0] == "dive-7: 7.167"
   })
@@ -206,19 +142,19 @@ test "a score that's entered shortly before the deadline counts, on a device tha
   entered = each(2850ms, 2900ms)
   with_panel(() => {
     sim.set_max_delay(0ms)
-    enter_scores("first", "7 7 7 7")
+    Peers.enter_scores("first", "7 7 7 7")
     process = start_command("panel.json dive-7 --deadline 3s --max-spread 1.5")
     wait(entered)
-    enter_scores("first", "7 7 7 7 8")
+    Peers.enter_scores("first", "7 7 7 7 8")
     expect process.wait_for_exit(1s) == 0 and process.stdout().contains("ed: 8")
   })
 }
 
 test "a device that takes over 3 s for every request counts" {
-  (delay_ms, deadline): (Int, Duration) = each((3200, 6s), (7000, 10s))
+  (delay, deadline): (Duration, Duration) = each((3200ms, 6s), (7s, 10s))
   with_panel(() => {
-    enter_scores("first", "7 7 7 7 8")
-    Peers.delays_ms["ed"] = delay_ms
+    Peers.enter_scores("first", "7 7 7 7 8")
+    Peers.delays["ed"] = delay
     result = run_command("panel.json dive-7 --deadline {deadline} --max-spread 1.5")
     expect result.exit_code == 0 and result.stdout.contains("ed: 8")
   })
@@ -226,7 +162,7 @@ test "a device that takes over 3 s for every request counts" {
 
 test "a result that can't be written goes to standard error" {
   with_panel(() => {
-    enter_scores("first", "7 7 7 7 7")
+    Peers.enter_scores("first", "7 7 7 7 7")
     process = start_command(dive)
     process.close_output()
     expect process.wait_for_exit(1m) == 4 and process.stderr().contains("dive-7: 7\n")
@@ -243,7 +179,7 @@ test "the dropped scores are listed lowest first" {
     (3, "7", "Dropped 6, 6.5, 7, 7.5, 8.5 and 9. Spread 0"),
   )
   with_judges(seven, () => {
-    enter_scores("first", "9 7 6.5 7.5 6 8.5 7")
+    Peers.enter_scores("first", "9 7 6.5 7.5 6 8.5 7")
     result = run_command("panel.json dive-7 --deadline 5s --max-spread 3 --drop {drop}")
     expect result.stdout.lines()[..2]
       == ["dive-7: {average}", "First round: 7 of 7 judges scored. {working}, limit 3."]
@@ -252,8 +188,8 @@ test "the dropped scores are listed lowest first" {
 
 test "as many scores are dropped in a review, and when a judge is missing" {
   with_judges(seven, () => {
-    enter_scores("first", "1 2 3 5 7 8 9")
-    enter_scores("review", "1 2 7 7.5 9 10")
+    Peers.enter_scores("first", "1 2 3 5 7 8 9")
+    Peers.enter_scores("review", "1 2 7 7.5 9 10")
     expect run_command("{dive} --drop 2").stdout.lines()[..2] == [
       "dive-7: 7.25",
       "Review: 6 of 7 judges scored. Dropped 1, 2, 9 and 10. Spread 0.5, limit 1.5.",
@@ -267,23 +203,23 @@ test "the scores that a round needs follow from how many are dropped" {
     expect_unreachable_panel(seven, "--drop 2 --min-scores 5 --step 0.3", 1, "at least 5 scores")
     expect_unreachable_panel(seven, "--drop 2 --min-scores 4", 2, "--min-scores")
     expect_unreachable_panel(seven, "--drop 5", 2, "needs 11 scores, but the panel has only 7")
-    expect_unreachable_panel(names, "--drop 2", 1, "at least 5 scores")
+    expect_unreachable_panel(five, "--drop 2", 1, "at least 5 scores")
     expect_unreachable_panel(
-      names[..4],
+      five[..4],
       "--drop 2",
       2,
       "a round needs 5 scores, but the panel has only 4",
     )
-    expect_unreachable_panel(names, "--drop 0 --difficulty 10", 1, "at least 4 scores")
-    expect_unreachable_panel(names, "--drop 0 --min-scores 2", 2, "--min-scores")
-    expect_unreachable_panel(names[..3], "--drop 0", 1, "at least 3 scores")
-    expect_unreachable_panel(names[..2], "--drop 0", 2, "needs 3 scores, but the panel has only 2")
+    expect_unreachable_panel(five, "--drop 0 --difficulty 10", 1, "at least 4 scores")
+    expect_unreachable_panel(five, "--drop 0 --min-scores 2", 2, "--min-scores")
+    expect_unreachable_panel(five[..3], "--drop 0", 1, "at least 3 scores")
+    expect_unreachable_panel(five[..2], "--drop 0", 2, "needs 3 scores, but the panel has only 2")
   })
 }
 
 test "a difficulty adds the points to a result" {
   with_judges(seven, () => {
-    enter_scores("first", "6 6.5 7 7 7.5 8.5 9")
+    Peers.enter_scores("first", "6 6.5 7 7 7.5 8.5 9")
     expect run_command("{dive} --drop 2 --difficulty 3.4").stdout.lines()[..4] == [
       "dive-7: 7.167",
       "Points: 73.10 at difficulty 3.4.",
@@ -295,92 +231,71 @@ test "a difficulty adds the points to a result" {
 
 test "a flagged result has the review's points, and its notice has none" {
   with_panel(() => {
-    enter_scores("first", "1 3 5 7 9")
-    enter_scores("review", "2 4 6 8 10")
+    Peers.enter_scores("first", "1 3 5 7 9")
+    Peers.enter_scores("review", "2 4 6 8 10")
     result = run_command("{dive} --difficulty 0.1")
-    expect result.exit_code == 3 and result.stderr == notice
+    expect result.exit_code == 3 and result.stderr == review_notice
     expect result.stdout.lines()[1] == "Points: 1.80 at difficulty 0.1."
   })
 }
 
-const diving = "--max-score 10 --step 0.5"
-
 test "a slip of 65 for 6.5 is reported, or else its correction counts" {
   with_panel(() => {
-    enter_scores("first", "7.5 8 7 8 65")
+    Peers.enter_scores("first", "7.5 8 7 8 65")
     expect run_command(dive).stdout.starts_with("dive-7: 7.833\n")
     expect run_command("{dive} {diving}").stdout
       .ends_with("  ed: no score (sent 65, which is off the scale)\n")
 
     process = start_command("{dive} {diving}")
     wait(2s)
-    enter_scores("first", "7.5 8 7 8 6.5")
+    Peers.enter_scores("first", "7.5 8 7 8 6.5")
     expect process.wait_for_exit(1s) == 0 and process.stdout().starts_with("dive-7: 7.5\n")
   })
 }
 
-// The judge's requests from their `round` on, with repeats left out.
-fn endings_sent_to(judge: Str) -> List<Text> {
-  var endings = List<Text>()
-  for (peer, body) in Peers.bodies {
-    if peer == judge and body.cut_text(`"round":`).1 is some(rest) { endings.push(rest) }
-  }
-
-  endings.dedup()
-  endings
-}
-
 test "a slip goes back to its own judge, and isn't carried into the review" {
   with_panel(() => {
-    enter_scores("first", "1 3 7 9 65")
-    enter_scores("review", "7 7 7 7 7.25")
+    Peers.enter_scores("first", "1 3 7 9 65")
+    Peers.enter_scores("review", "7 7 7 7 7.25")
     expect run_command("{dive} {diving}").exit_code == 0
-    expect endings_sent_to("ed") == [
+    expect Peers.endings_sent_to("ed") == [
       `"first","max_score":10,"step":0.5}`,
       `"first","max_score":10,"step":0.5,"refused":65}`,
       `"review","max_score":10,"step":0.5}`,
       `"review","max_score":10,"step":0.5,"refused":7.25}`,
     ]
-    expect endings_sent_to("ann")
+    expect Peers.endings_sent_to("ann")
       == [`"first","max_score":10,"step":0.5}`, `"review","max_score":10,"step":0.5}`]
   })
 }
 
-// Ed's first request gets 65 after 10 s. He leaves the others open, unless one tells him of that.
-shared type LateSlipDevices { has_asked_ed: Bool = false }
-
-LateSlipDevices is Peers {
-  fn respond(edit self, request: PeerRequest) -> FakeResponse {
-    seat = names.find(request.peer) else panic("only the panel is asked")
-    whole = reply(request.body, request.peer, ["6", "7", "7.5", "8", "6.5"][seat])
-    if request.peer != "ed" or request.body.contains(`"refused":65`) { return whole }
-
-    delay_ms = if replace(edit @has_asked_ed, true) { 3_600_000 } else { 10_000 }
-    FakeResponse { ..reply(request.body, "ed", "65"), delay_ms }
-  }
-}
-
 test "a judge hears of a slip that answers an old request, and corrects it" {
-  with Peers = LateSlipDevices {} {
-    panel = panel_file(names.map(name => (name, peer_address(name))))
-    scenarios.run(main, autostart: false, files: [("panel.json", panel)], () => {
-      process = start_command("panel.json dive-7 --deadline 20s --max-spread 1.5 --max-score 10")
-      wait(10_600ms)
-      expect process.stdout().starts_with("dive-7: 7\n")
-    })
-  }
+  with_panel(() => {
+    Peers.enter_scores("first", "6 7 7.5 8 6.5")
+    Peers.opening_answers["ed"] = [Answer { score: "65", delay: 10s }]
+    Peers.silent.add("ed")
+    process = start_command("panel.json dive-7 --deadline 20s --max-spread 1.5 --max-score 10")
+
+    // The requests until the slip stay open, so only one that follows it can bring the correction.
+    wait(10s)
+    Peers.silent.clear()
+    wait(600ms)
+    expect process.stdout().starts_with("dive-7: 7\n")
+    expect Peers.endings_sent_to("ed")
+      == [`"first","max_score":10}`, `"first","max_score":10,"refused":65}`]
+  })
 }
 
 test "a judge's latest slip is reported after a later problem" {
   with_panel(() => {
-    enter_scores("first", "6 7 7.5 8")
-    Peers.eds_slips = ["65"]
+    Peers.enter_scores("first", "6 7 7.5 8")
+    Peers.opening_answers["ed"] = [Answer { score: "65" }]
     expect run_command("{dive} --max-score 10").stdout.lines().last()
       == "  ed: no score (still deciding; earlier sent 65, which is off the scale)"
 
-    enter_scores("first", "6 7 7.5 8 7")
-    Peers.eds_slips = ["65", "75"]
-    Peers.delays_ms["ed"] = 3_600_000
+    Peers.enter_scores("first", "6 7 7.5 8 7")
+    Peers.opening_answers["ed"] = [Answer { score: "65" }, Answer { score: "75" }]
+    Peers.silent.add("ed")
     lines = run_command("{dive} --max-score 10").stdout.lines().map(line => Text(line))
     expect lines[0] == "dive-7: 7.25"
     expect lines.last()
@@ -390,8 +305,8 @@ test "a judge's latest slip is reported after a later problem" {
 
 test "a first-round slip is in the review's notice, and not in its result" {
   with_panel(() => {
-    for round in ["first", "review"] { enter_scores(round, "6 7 7.5 8") }
-    Peers.eds_slips = ["65"]
+    for round in ["first", "review"] { Peers.enter_scores(round, "6 7 7.5 8") }
+    Peers.opening_answers["ed"] = [Answer { score: "65" }]
     result = run_command("panel.json dive-7 --deadline 5s --max-spread 0.4 --max-score 10")
     expect result.stderr.lines().last()
       == "  ed: no score (still deciding; earlier sent 65, which is off the scale)"
@@ -402,8 +317,8 @@ test "a first-round slip is in the review's notice, and not in its result" {
 
 test "the maximum has to be a multiple of the step" {
   with_panel(() => {
-    expect_unreachable_panel(names, "--max-score 10 --step {each("0.3", "20")}", 2, "--step")
-    expect_unreachable_panel(names, "--max-score 0.9 --step 0.3", 1, "at least 4 scores")
+    expect_unreachable_panel(five, "--max-score 10 --step {each("0.3", "20")}", 2, "--step")
+    expect_unreachable_panel(five, "--max-score 0.9 --step 0.3", 1, "at least 4 scores")
     expect_unreachable_panel(seven, "{diving} --drop 2 --difficulty 3.4", 1, "at least 6 scores")
   })
 }
@@ -433,9 +348,6 @@ test "a bad value for one of the contest's rules is refused by name, before anyo
 }
 
 // ## Scores by hand
-
-// Turns "ann=7 bo=8" into an option for each.
-fn by_hand(scores: Str) -> Text { scores.words().map(score => "--score {score}").join(" ") }
 
 test "a whole panel's scores by hand give a result at once, in the panel's order" {
   with_panel(() => {
@@ -497,7 +409,7 @@ test "any name can have a score by hand, which is shown as scores are" {
 
 test "scores by hand count toward those that a round needs" {
   with_panel(() => {
-    expect_unreachable_panel(names, by_hand("ann=7 cy=8 ed=7.5"), 1, "ed: 7.5 (by hand)")
+    expect_unreachable_panel(five, by_hand("ann=7 cy=8 ed=7.5"), 1, "ed: 7.5 (by hand)")
 
     scores = by_hand("ann=7.5 bo=8 di=7 ed=8")
     stdout = """
@@ -519,7 +431,7 @@ test "a judge who can't be reached is listed with that problem alone, over http 
   (scheme, options): (Str, Str) =
     each(("http", "--deadline 1500ms --max-score 10"), ("https", "--deadline 500ms"))
   with_panel(() => {
-    write_file("panel.json", panel_file(names.map(name => (name, "{scheme}://127.0.0.1:1/{name}"))))
+    write_panel(five.map(name => (name, "{scheme}://127.0.0.1:1/{name}")))
     stdout = """
       dive-7: 7.25
       First round: 4 of 5 judges scored. Dropped 6 and 8. Spread 0.5, limit 1.5.
@@ -538,13 +450,13 @@ test "a judge who can't be reached is listed with that problem alone, over http 
 
 test "a review asks every device, though the whole first round was by hand" {
   with_panel(() => {
-    expect_unreachable_panel(names, by_hand("ann=1 bo=3 cy=5 di=7 ed=9"), 1, "Review: 0 of 5")
+    expect_unreachable_panel(five, by_hand("ann=1 bo=3 cy=5 di=7 ed=9"), 1, "Review: 0 of 5")
   })
 }
 
 test "a spread at the limit needs no review, and one a thousandth over it does" {
   with_panel(() => {
-    write_unreachable_panel(names[..4])
+    write_unreachable_panel(five[..4])
     stdout = """
       dive-7: 7.001
       First round: 4 of 4 judges scored. Dropped 0 and 10. Spread 0.001, limit 0.001.
@@ -559,12 +471,12 @@ test "a spread at the limit needs no review, and one a thousandth over it does" 
       == CommandResult { stdout }
 
     too_wide = by_hand("ann=0 bo=7 cy=7.5 di=8.501 ed=10")
-    expect_unreachable_panel(names, too_wide, 1, "Spread 1.501, limit 1.5")
+    expect_unreachable_panel(five, too_wide, 1, "Spread 1.501, limit 1.5")
   })
 }
 
 test "with none dropped, the points come from the exact average of all the scores" {
-  with_judges(names[..3], () => {
+  with_judges(five[..3], () => {
     stdout = """
       dive-7: 7.167
       Points: 215.00 at difficulty 10.
@@ -580,7 +492,7 @@ test "with none dropped, the points come from the exact average of all the score
 }
 
 test "the largest scores give an exact average and exact points" {
-  with_judges(names[..3], () => {
+  with_judges(five[..3], () => {
     top = "9223372036854775.807"
     stdout = """
       dive-7: {top}
@@ -650,14 +562,14 @@ test "a zero-width character makes a name another judge's" {
 
 test "a score by hand can bring a review, which asks that judge's device for a new one" {
   with_panel(() => {
-    enter_scores("first", "1 7 7 9 7")
-    enter_scores("review", "6 6 7 7 6.5")
+    Peers.enter_scores("first", "1 7 7 9 7")
+    Peers.enter_scores("review", "6 6 7 7 6.5")
     result = run_command("{dive} --score ed=2")
     expect result.exit_code == 0 and result.stderr.ends_with("  ed: 2 (by hand)\n")
     expect result.stdout.starts_with("dive-7: 6.5\nReview: 5 of 5")
     expect result.stdout.ends_with("  ed: 6.5\n")
-    expect endings_sent_to("ed") == [`"review"}`]
-    expect endings_sent_to("ann") == [`"first"}`, `"review"}`]
+    expect Peers.endings_sent_to("ed") == [`"review"}`]
+    expect Peers.endings_sent_to("ann") == [`"first"}`, `"review"}`]
   })
 }
 
@@ -679,7 +591,7 @@ test "a bad score by hand is refused with its reason, before anyone is asked" {
 test "a judge with a score by hand still needs a URL" {
   with_panel(() => {
     url = peer_address("ann")
-    write_file("panel.json", panel_file([("ann", url), ("bo", url), ("cy", "ftp://desk")]))
+    write_panel([("ann", url), ("bo", url), ("cy", "ftp://desk")])
     expect_bad_setup("{dive} --score cy=7", "the url of cy")
   })
 }
@@ -695,8 +607,8 @@ test "the help explains --score" {
 
 test "a first-round score that arrives during the review doesn't slip into it" {
   with_panel(() => {
-    enter_scores("first", "1 3 7 9 5")
-    enter_scores("review", "6 6")
+    Peers.enter_scores("first", "1 3 7 9 5")
+    Peers.enter_scores("review", "6 6")
 
     // The answer to Ed's first request comes 2 s into the review.
     set_peer("ed", :slow(7s))
@@ -709,9 +621,9 @@ test "a first-round score that arrives during the review doesn't slip into it" {
 
 test "a device that's listed under two names counts once" {
   with_panel(() => {
-    enter_scores("first", "7 7")
+    Peers.enter_scores("first", "7 7")
     ann = peer_address("ann")
-    write_file("panel.json", panel_file([("ann", ann), ("bo", peer_address("bo")), ("anna", ann)]))
+    write_panel([("ann", ann), ("bo", peer_address("bo")), ("anna", ann)])
     result = run_command(dive)
     expect result.exit_code == 1
     expect result.stderr.contains("anna: no score (sent a score under another name)")
@@ -720,7 +632,7 @@ test "a device that's listed under two names counts once" {
 
 test "two runs at once each get the panel's scores, on ballots of their own" {
   with_panel(() => {
-    enter_scores("first", "7.5 9 6 8 7")
+    Peers.enter_scores("first", "7.5 9 6 8 7")
     results = tasks.map_index(2, _ => run_command(dive))
     expect results.all(result => result.stdout.starts_with("dive-7: 7.5\n"))
     expect Peers.runs.size == 2
@@ -730,8 +642,8 @@ test "two runs at once each get the panel's scores, on ballots of their own" {
 test "whatever fails, a result after a disagreement comes from the review alone" {
   with_panel(() => {
     // Any four of the first round's scores disagree, and any three or more of the review's give 6.
-    enter_scores("first", "1 3 5 7 9")
-    enter_scores("review", "6 6 6 6 6")
+    Peers.enter_scores("first", "1 3 5 7 9")
+    Peers.enter_scores("review", "6 6 6 6 6")
     result = simulate(() => run_command("{dive} --min-scores 4"))
     expect result.stdout == "" or result.stdout.starts_with("dive-7: 6\nReview: ")
     if result.exit_code == 0 { expect result.stdout != "" }
@@ -772,7 +684,7 @@ PlannedDevices is Peers {
 
     other_round = request.body.replace(round, if round == "first" { "review" } else { "first" })
     match plan.habit {
-      :holds => FakeResponse { ..reply(request.body, name, score), delay_ms: left_ms }
+      :holds => reply(request.body, name, score, left_ms * 1ms)
       :slips if @rules.has_scale() => reply(request.body, name, model.written(model.slip))
       :defers | :slips => FakeResponse { status: 202 }
       :errs => FakeResponse { ..reply(request.body, name, "99"), status: 503 }
@@ -788,7 +700,7 @@ fn expect_model(contest: model.Contest, rules: model.Rules, hand_seats: [Int] = 
   with Peers = PlannedDevices { contest, rules, hand_seats } {
     listed = List.filled_by(contest.judges().size, seat => model.name_at(seat))
     seats = List.filled_by(listed.size, seat => (listed[seat][..], "{peer_address("desk")}/{seat}"))
-    scenarios.run(main, autostart: false, files: [("panel.json", panel_file(seats))], () => {
+    with_seats(seats, () => {
       var command = "panel.json 'vault 2' --deadline {contest.seconds}s"
       command += " --max-spread {model.written(contest.max_spread(rules, hand_seats))}"
       if contest.min_scores is some(count) { command += " --min-scores {count}" }
@@ -839,7 +751,7 @@ const interrupted = "dive-7: no result, as the run was interrupted before the ju
 test "a signal ends the first round with no result, though enough judges have scored" {
   signal: unix.SignalKind = each(:int, :term, :hup)
   with_panel(() => {
-    enter_scores("first", "7 7 7 7")
+    Peers.enter_scores("first", "7 7 7 7")
     set_peer("ed", :stall)
     process = start_command(dive)
     wait(1s)
@@ -851,8 +763,8 @@ test "a signal ends the first round with no result, though enough judges have sc
 
 test "a signal ends a review with no result from either round" {
   with_panel(() => {
-    enter_scores("first", "1 3 5 7 9")
-    enter_scores("review", "7 7 7 7")
+    Peers.enter_scores("first", "1 3 5 7 9")
+    Peers.enter_scores("review", "7 7 7 7")
     process = start_command(dive)
     wait(2s)
     process.signal(:int)
@@ -870,7 +782,7 @@ fn ending_of(process: HostProcess) -> CommandResult {
 // `offset` after his answer in this round.
 fn signal_near_last_answer(round: Str, offset: Duration, signal: unix.SignalKind) -> CommandResult {
   sim.set_max_delay(0ms)
-  Peers.delays_ms["ed"] = 1000
+  Peers.delays["ed"] = 1s
   simulate(only: [], () => {
     process = start_command(dive)
     wait(if round == "first" { 500ms } else { 1500ms })
@@ -879,18 +791,6 @@ fn signal_near_last_answer(round: Str, offset: Duration, signal: unix.SignalKind
     ending_of(process)
   })
 }
-
-// What a run writes to standard error before its review, where the first round is "1 3 5 7 9".
-const notice = """
-  dive-7: the spread is too wide, so a review is open for 5s
-  First round: 5 of 5 judges scored. Dropped 1 and 9. Spread 4, limit 1.5.
-    ann: 1
-    bo: 3
-    cy: 5
-    di: 7
-    ed: 9
-
-  """
 
 // The simulator takes up to 2 ms to deliver an answer, and only a signal in that time may go either
 // way.
@@ -918,8 +818,8 @@ test "a signal as the last score arrives gives the whole result, or else the exp
   )
   offset = each(-1..=3) * 1ms
   with_panel(() => {
-    enter_scores("first", first)
-    enter_scores("review", review)
+    Peers.enter_scores("first", first)
+    Peers.enter_scores("review", review)
     whole = run_command(dive)
     expect whole.exit_code == exit_code and whole.stdout != ""
 
@@ -934,11 +834,11 @@ test "a signal as the first round gives way to the review leaves no result from 
   (offset_ms, signal): (Int, unix.SignalKind) =
     each((-1, :int), (0, :int), (0, :term), (1, :hup), (1, :int), (2, :term), (3, :hup))
   with_panel(() => {
-    enter_scores("first", "1 3 5 7 9")
-    enter_scores("review", "6 6 6 6 6")
+    Peers.enter_scores("first", "1 3 5 7 9")
+    Peers.enter_scores("review", "6 6 6 6 6")
     result = signal_near_last_answer("first", offset_ms * 1ms, signal)
     stopped = CommandResult { exit_code: signal.exit_code(), stderr: interrupted }
-    announced = CommandResult { ..stopped, stderr: notice + interrupted }
+    announced = CommandResult { ..stopped, stderr: review_notice + interrupted }
     expect_either(result, offset_ms * 1ms, stopped, announced)
   })
 }
@@ -951,7 +851,7 @@ test "a signal as the deadline passes gives the round's own ending, or else the 
   offset = each(-1..=3) * 1ms
   with_panel(() => {
     sim.set_max_delay(0ms)
-    enter_scores("first", first)
+    Peers.enter_scores("first", first)
     set_peer("ed", :stall)
     short_dive = "panel.json dive-7 --deadline 1s --max-spread 1.5"
     whole = run_command(short_dive)
@@ -978,11 +878,6 @@ test "a signal as the deadline passes gives the round's own ending, or else the 
 }
 
 // ## Mistakes in the setup
-
-fn expect_bad_setup(arguments: Str, message: Str) {
-  result = run_command(arguments)
-  expect result.exit_code == 2 and result.stdout == "" and result.stderr.contains(message)
-}
 
 test "a bad command line is refused" {
   with_panel(() => {
@@ -1055,7 +950,7 @@ test "nobody is asked if two names have the same letters, and any other panel is
 ) {
   with_panel(() => {
     listed = spellings.map(spelling => written(spelling))
-    write_file("panel.json", panel_file(listed.map(name => (name[..], peer_address("desk")))))
+    write_panel(listed.map(name => (name[..], peer_address("desk"))))
     result = run_command("panel.json dive-7 --deadline 50ms --max-spread 1.5")
     for (a, b) in [(0, 1), (0, 2), (1, 2)] {
       if letters(spellings[a]) == letters(spellings[b]) {
@@ -1073,13 +968,13 @@ test "nobody is asked if two names have the same letters, and any other panel is
 test "a bad panel is refused" {
   with_panel(() => {
     url = peer_address("ann")
-    write_file("panel.json", panel_file([("ann", url), ("bo", url), ("ann", url)]))
+    write_panel([("ann", url), ("bo", url), ("ann", url)])
     expect_bad_setup(dive, "two judges have the same name")
-    write_file("panel.json", panel_file([("ann", url), ("bo", url), ("c\ny", url)]))
+    write_panel([("ann", url), ("bo", url), ("c\ny", url)])
     expect_bad_setup(dive, "control characters")
-    write_file("panel.json", panel_file([("ann", url), ("bo", url), ("cy", "ftp://desk")]))
+    write_panel([("ann", url), ("bo", url), ("cy", "ftp://desk")])
     expect_bad_setup(dive, "the url of cy")
-    write_file("panel.json", panel_file([]))
+    write_panel([])
     expect_bad_setup(dive, "the panel has only 0")
   })
 }
@@ -1088,8 +983,8 @@ test "only the first mistake is reported, and the panel's come before those of -
   with_panel(() => {
     expect_bad_setup("{dive} --step 0.5 --score ed=7.25 --score flo=7", "off the scale")
 
-    seats = names.map(name => (name, if name == "cy" { "ftp://desk" } else { peer_address(name) }))
-    write_file("panel.json", panel_file(seats))
+    seats = five.map(name => (name, if name == "cy" { "ftp://desk" } else { peer_address(name) }))
+    write_panel(seats)
     expect_bad_setup("{dive} --score flo=7", "the url of cy")
     expect_bad_setup("{dive} --min-scores 6", "needs 6 scores")
     expect_unreachable_panel(["ann", "Ann"], "", 2, "same name")

@@ -19,6 +19,8 @@ pub const early_slips = [95_001, 75_001]
 // When a judge enters their score. Most are in time, so that most rounds have a result.
 pub type Timing = at_once | soon | halfway | just_in_time | just_late | not_at_all
 
+const longer_than_any_round_ms = 3_600_000
+
 // Whole numbers often tie, and the largest scores overflow an Int when they're added up.
 pub type Mark = whole(Whole) | exact(Whole, Thousandths) | near_largest(Thousandths)
 type Whole = Int where 0 <= it <= 10
@@ -90,7 +92,7 @@ pub fn Plan.entered_ms(self, seconds: Int) -> Int {
     :halfway => deadline / 2 - 20
     :just_in_time => deadline - if @habit is :holds { 20 } else { 100 }
     :just_late => deadline + 1
-    :not_at_all => 3_600_000
+    :not_at_all => longer_than_any_round_ms
   }
 }
 
