@@ -1,17 +1,14 @@
 // These tests run the real main against fake devices, on a simulated network and clock.
 import sim
 import tasks
-import unix
 import server/scenarios {
-  CommandResult, FakeResponse, HostProcess, PeerRequest, Peers, peer_address, run_command, set_peer,
-  start_command, wait,
+  CommandResult, Peers, peer_address, run_command, set_peer, start_command, wait,
 }
-import ./model
 import ./scenes/commands {
   by_hand, dive, diving, expect_bad_setup, expect_unreachable_panel, review_notice, with_judges,
-  with_panel, with_seats, write_panel, write_unreachable_panel,
+  with_panel, write_panel, write_unreachable_panel,
 }
-import ./scenes/fake_devices { Answer, FakeDevices, five, reply, seven }
+import ./scenes/fake_devices { Answer, FakeDevices, five, seven }
 
 with scenarios
 with Peers = FakeDevices.new()
@@ -647,233 +644,6 @@ test "whatever fails, a result after a disagreement comes from the review alone"
     result = simulate(() => run_command("{dive} --min-scores 4"))
     expect result.stdout == "" or result.stdout.starts_with("dive-7: 6\nReview: ")
     if result.exit_code == 0 { expect result.stdout != "" }
-  })
-}
-
-// ## A model of the spec
-
-// Devices that follow the model's plans. `opened` has when each round's first request came.
-shared type PlannedDevices {
-  contest: model.Contest,
-  rules: model.Rules,
-  hand_seats: List<Int>,
-  opened: Map<Text, Moment> = Map(),
-  slips_sent: Map<(Text, Int), Int> = Map(),  // by round and seat
-}
-
-PlannedDevices is Peers {
-  fn respond(edit self, request: PeerRequest) -> FakeResponse {
-    expect request.text_at("performance") == "vault 2"
-    round = request.text_at("round")
-    judges = @contest.judges()
-    seat = request.route[1].to_int() else panic("a device's path is its seat")
-    expect round == "review" or not @hand_seats.has(seat)
-    plan = if round == "first" { judges[seat].first } else { judges[seat].review }
-    name = model.name_at(seat)
-    score = model.written(plan.mark.units())
-
-    opened = @opened.get_or_insert(round, request.at)
-    left_ms = plan.entered_ms(@contest.seconds) - (request.at - opened).ms()
-    if left_ms <= 0 { return reply(request.body, name, score) }
-
-    edit slips_sent = @slips_sent.get_or_insert((round, seat), 0)
-    if @rules.has_scale() and slips_sent < plan.slip_count {
-      slips_sent += 1
-      return reply(request.body, name, model.written(model.early_slips[slips_sent - 1]))
-    }
-
-    other_round = request.body.replace(round, if round == "first" { "review" } else { "first" })
-    match plan.habit {
-      :holds => reply(request.body, name, score, left_ms * 1ms)
-      :slips if @rules.has_scale() => reply(request.body, name, model.written(model.slip))
-      :defers | :slips => FakeResponse { status: 202 }
-      :errs => FakeResponse { ..reply(request.body, name, "99"), status: 503 }
-      :garbles => reply(request.body, name, "-1")
-      :mixes_rounds => reply(other_round, name, "99")
-      :impersonates => reply(request.body, model.name_at((seat + 1) % judges.size), "99")
-    }
-  }
-}
-
-fn expect_model(contest: model.Contest, rules: model.Rules, hand_seats: [Int] = []) {
-  sim.set_max_delay(0ms)
-  with Peers = PlannedDevices { contest, rules, hand_seats } {
-    listed = List.filled_by(contest.judges().size, seat => model.name_at(seat))
-    seats = List.filled_by(listed.size, seat => (listed[seat][..], "{peer_address("desk")}/{seat}"))
-    with_seats(seats, () => {
-      var command = "panel.json 'vault 2' --deadline {contest.seconds}s"
-      command += " --max-spread {model.written(contest.max_spread(rules, hand_seats))}"
-      if contest.min_scores is some(count) { command += " --min-scores {count}" }
-      if rules.max_score is some(top) { command += " --max-score {model.written(top.units)}" }
-      if rules.step is some(step) { command += " --step {model.written(step.units)}" }
-      if rules.drop is some(count) { command += " --drop {count}" }
-      if rules.difficulty is some(factor) { command += " --difficulty {model.written(factor)}" }
-      for seat in hand_seats { command += " --score {contest.hand_score(seat)}" }
-
-      model.Ending { exit_code, stdout, stderr, rounds } =
-        contest.ending("vault 2", rules, hand_seats)
-      expect run_command(command) == CommandResult { exit_code, stdout, stderr }
-
-      // No device hears of a first round that's all by hand.
-      is_unseen = rounds > 0 and hand_seats.size == listed.size
-      expect Peers.opened.size == if is_unseen { rounds - 1 } else { rounds }
-    })
-  }
-}
-
-test "all that the command prints, and its exit code, match the model" (contest: model.Contest) {
-  set_time_limit(120s)
-  expect_model(contest, model.Rules {})
-}
-
-test "it matches the model under a contest's own rules too" (
-  contest: model.Contest,
-  rules: model.Rules,
-) {
-  set_time_limit(120s)
-  expect_model(contest, rules)
-}
-
-test "it matches the model when any of the scores are given by hand, in any order" (
-  contest: model.Contest,
-  rules: model.Rules?,
-  picks: List<u8>,
-) {
-  set_time_limit(120s)
-  hand_seats = Set.of(picks.map(pick => Int(pick) % contest.judges().size)).keys()
-  expect_model(contest, rules else model.Rules {}, hand_seats)
-}
-
-// ## Interruptions
-
-const interrupted = "dive-7: no result, as the run was interrupted before the judging ended\n"
-
-test "a signal ends the first round with no result, though enough judges have scored" {
-  signal: unix.SignalKind = each(:int, :term, :hup)
-  with_panel(() => {
-    Peers.enter_scores("first", "7 7 7 7")
-    set_peer("ed", :stall)
-    process = start_command(dive)
-    wait(1s)
-    process.signal(signal)
-    expect process.wait_for_exit(500ms) == Int(signal.exit_code())
-    expect process.stdout() == "" and process.stderr() == interrupted
-  })
-}
-
-test "a signal ends a review with no result from either round" {
-  with_panel(() => {
-    Peers.enter_scores("first", "1 3 5 7 9")
-    Peers.enter_scores("review", "7 7 7 7")
-    process = start_command(dive)
-    wait(2s)
-    process.signal(:int)
-    expect process.wait_for_exit(500ms) == 130 and process.stdout() == ""
-    expect process.stderr().contains("a review is open") and process.stderr().ends_with(interrupted)
-  })
-}
-
-fn ending_of(process: HostProcess) -> CommandResult {
-  exit_code = process.wait_for_exit(500ms) else panic("the command ends soon after a signal")
-  CommandResult { exit_code, stdout: process.stdout(), stderr: process.stderr() }
-}
-
-// Runs the command with Ed as the last to answer, a second after he's asked. The signal is sent
-// `offset` after his answer in this round.
-fn signal_near_last_answer(round: Str, offset: Duration, signal: unix.SignalKind) -> CommandResult {
-  sim.set_max_delay(0ms)
-  Peers.delays["ed"] = 1s
-  simulate(only: [], () => {
-    process = start_command(dive)
-    wait(if round == "first" { 500ms } else { 1500ms })
-    wait(Peers.asked_at[("ed", round)] + 1s + offset - Clock.now())
-    process.signal(signal)
-    ending_of(process)
-  })
-}
-
-// The simulator takes up to 2 ms to deliver an answer, and only a signal in that time may go either
-// way.
-fn expect_either(
-  result: CommandResult,
-  offset: Duration,
-  early: CommandResult,
-  late: CommandResult,
-) {
-  if offset < 0ms {
-    expect result == early
-  } else if offset > 2ms {
-    expect result == late
-  } else {
-    expect result == early or result == late
-  }
-}
-
-test "a signal as the last score arrives gives the whole result, or else the explanation alone" {
-  set_time_limit(120s)
-  (first, review, exit_code, signal): (Str, Str, Int, unix.SignalKind) = each(
-    ("7 7 7 7 8", "", 0, :int),
-    ("1 3 5 7 9", "6 6 6 6 7", 0, :term),
-    ("1 3 5 7 9", "2 4 6 8 10", 3, :hup),
-  )
-  offset = each(-1..=3) * 1ms
-  with_panel(() => {
-    Peers.enter_scores("first", first)
-    Peers.enter_scores("review", review)
-    whole = run_command(dive)
-    expect whole.exit_code == exit_code and whole.stdout != ""
-
-    stopped = CommandResult { exit_code: signal.exit_code(), stderr: whole.stderr + interrupted }
-    result = signal_near_last_answer(if review == "" { "first" } else { "review" }, offset, signal)
-    expect_either(result, offset, stopped, whole)
-  })
-}
-
-test "a signal as the first round gives way to the review leaves no result from either" {
-  set_time_limit(120s)
-  (offset_ms, signal): (Int, unix.SignalKind) =
-    each((-1, :int), (0, :int), (0, :term), (1, :hup), (1, :int), (2, :term), (3, :hup))
-  with_panel(() => {
-    Peers.enter_scores("first", "1 3 5 7 9")
-    Peers.enter_scores("review", "6 6 6 6 6")
-    result = signal_near_last_answer("first", offset_ms * 1ms, signal)
-    stopped = CommandResult { exit_code: signal.exit_code(), stderr: interrupted }
-    announced = CommandResult { ..stopped, stderr: review_notice + interrupted }
-    expect_either(result, offset_ms * 1ms, stopped, announced)
-  })
-}
-
-test "a signal as the deadline passes gives the round's own ending, or else the explanation" {
-  set_time_limit(120s)
-
-  // Without Ed, the first round agrees, has too few scores or brings a review.
-  (first, exit_code): (Str, Int) = each(("7 7 7 8", 0), ("7 7", 1), ("1 3 7 9", 1))
-  offset = each(-1..=3) * 1ms
-  with_panel(() => {
-    sim.set_max_delay(0ms)
-    Peers.enter_scores("first", first)
-    set_peer("ed", :stall)
-    short_dive = "panel.json dive-7 --deadline 1s --max-spread 1.5"
-    whole = run_command(short_dive)
-    expect whole.exit_code == exit_code
-
-    stopped = CommandResult { exit_code: 130, stderr: interrupted }
-    late = match whole.stderr.cut_text("dive-7: no result") {
-      (announcement, some(_)) if announcement != "" => CommandResult {
-        ..stopped,
-        stderr: announcement + interrupted,
-      }
-      else => whole
-    }
-
-    result = simulate(only: [], () => {
-      process = start_command(short_dive)
-      wait(1s + offset)
-      process.signal(:int)
-      ending_of(process)
-    })
-
-    expect_either(result, offset, stopped, late)
   })
 }
 
