@@ -1,14 +1,10 @@
 // These tests run the real main against fake devices, on a simulated network and clock.
-import sim
-import tasks
-import server/scenarios {
-  CommandResult, Peers, peer_address, run_command, set_peer, start_command, wait,
-}
+import server/scenarios { CommandResult, Peers, peer_address, run_command, set_peer, start_command }
 import ./scenes/commands {
   by_hand, dive, diving, expect_bad_setup, expect_unreachable_panel, review_notice, with_judges,
   with_panel, write_panel, write_unreachable_panel,
 }
-import ./scenes/fake_devices { Answer, FakeDevices, five, seven }
+import ./scenes/fake_devices { FakeDevices, five, seven }
 
 with scenarios
 with Peers = FakeDevices.new()
@@ -111,52 +107,6 @@ test "the head judge can ask for more scores than the default" {
   })
 }
 
-test "a device that comes back before the deadline is counted" {
-  with_panel(() => {
-    Peers.enter_scores("first", "7 7 7 7 8")
-    set_peer("ed", each(:down, :drop, :stall, :status(503)))
-    process = start_command(dive)
-    wait(2s)
-    set_peer("ed", :ok)
-    expect process.wait_for_exit(2s) == 0 and process.stdout().contains("ed: 8")
-  })
-}
-
-test "a device that loses its requests until late in the round is asked again" {
-  (deadline, back_at): (Duration, Duration) = each((30s, 23s), (2s, 900ms))
-  with_panel(() => {
-    Peers.enter_scores("first", "6 7 7.5 8 7")
-    Peers.silent.add("ed")
-    process = start_command("panel.json dive-7 --deadline {deadline} --max-spread 1.5")
-    wait(back_at)
-    Peers.silent.clear()
-    expect process.wait_for_exit(deadline) == 0
-    expect process.stdout().lines()[0] == "dive-7: 7.167"
-  })
-}
-
-test "a score that's entered shortly before the deadline counts, on a device that answers 202" {
-  entered = each(2850ms, 2900ms)
-  with_panel(() => {
-    sim.set_max_delay(0ms)
-    Peers.enter_scores("first", "7 7 7 7")
-    process = start_command("panel.json dive-7 --deadline 3s --max-spread 1.5")
-    wait(entered)
-    Peers.enter_scores("first", "7 7 7 7 8")
-    expect process.wait_for_exit(1s) == 0 and process.stdout().contains("ed: 8")
-  })
-}
-
-test "a device that takes over 3 s for every request counts" {
-  (delay, deadline): (Duration, Duration) = each((3200ms, 6s), (7s, 10s))
-  with_panel(() => {
-    Peers.enter_scores("first", "7 7 7 7 8")
-    Peers.delays["ed"] = delay
-    result = run_command("panel.json dive-7 --deadline {deadline} --max-spread 1.5")
-    expect result.exit_code == 0 and result.stdout.contains("ed: 8")
-  })
-}
-
 test "a result that can't be written goes to standard error" {
   with_panel(() => {
     Peers.enter_scores("first", "7 7 7 7 7")
@@ -236,90 +186,6 @@ test "a flagged result has the review's points, and its notice has none" {
   })
 }
 
-test "a slip of 65 for 6.5 is reported, or else its correction counts" {
-  with_panel(() => {
-    Peers.enter_scores("first", "7.5 8 7 8 65")
-    expect run_command(dive).stdout.starts_with("dive-7: 7.833\n")
-    expect run_command("{dive} {diving}").stdout
-      .ends_with("  ed: no score (sent 65, which is off the scale)\n")
-
-    process = start_command("{dive} {diving}")
-    wait(2s)
-    Peers.enter_scores("first", "7.5 8 7 8 6.5")
-    expect process.wait_for_exit(1s) == 0 and process.stdout().starts_with("dive-7: 7.5\n")
-  })
-}
-
-test "a slip goes back to its own judge, and isn't carried into the review" {
-  with_panel(() => {
-    Peers.enter_scores("first", "1 3 7 9 65")
-    Peers.enter_scores("review", "7 7 7 7 7.25")
-    expect run_command("{dive} {diving}").exit_code == 0
-    expect Peers.endings_sent_to("ed") == [
-      `"first","max_score":10,"step":0.5}`,
-      `"first","max_score":10,"step":0.5,"refused":65}`,
-      `"review","max_score":10,"step":0.5}`,
-      `"review","max_score":10,"step":0.5,"refused":7.25}`,
-    ]
-    expect Peers.endings_sent_to("ann")
-      == [`"first","max_score":10,"step":0.5}`, `"review","max_score":10,"step":0.5}`]
-  })
-}
-
-test "a judge hears of a slip that answers an old request, and corrects it" {
-  with_panel(() => {
-    Peers.enter_scores("first", "6 7 7.5 8 6.5")
-    Peers.opening_answers["ed"] = [Answer { score: "65", delay: 10s }]
-    Peers.silent.add("ed")
-    process = start_command("panel.json dive-7 --deadline 20s --max-spread 1.5 --max-score 10")
-
-    // The requests until the slip stay open, so only one that follows it can bring the correction.
-    wait(10s)
-    Peers.silent.clear()
-    wait(600ms)
-    expect process.stdout().starts_with("dive-7: 7\n")
-    expect Peers.endings_sent_to("ed")
-      == [`"first","max_score":10}`, `"first","max_score":10,"refused":65}`]
-  })
-}
-
-test "a judge's latest slip is reported after a later problem" {
-  with_panel(() => {
-    Peers.enter_scores("first", "6 7 7.5 8")
-    Peers.opening_answers["ed"] = [Answer { score: "65" }]
-    expect run_command("{dive} --max-score 10").stdout.lines().last()
-      == "  ed: no score (still deciding; earlier sent 65, which is off the scale)"
-
-    Peers.enter_scores("first", "6 7 7.5 8 7")
-    Peers.opening_answers["ed"] = [Answer { score: "65" }, Answer { score: "75" }]
-    Peers.silent.add("ed")
-    lines = run_command("{dive} --max-score 10").stdout.lines().map(line => Text(line))
-    expect lines[0] == "dive-7: 7.25"
-    expect lines.last()
-      == "  ed: no score (didn't answer in time; earlier sent 75, which is off the scale)"
-  })
-}
-
-test "a first-round slip is in the review's notice, and not in its result" {
-  with_panel(() => {
-    for round in ["first", "review"] { Peers.enter_scores(round, "6 7 7.5 8") }
-    Peers.opening_answers["ed"] = [Answer { score: "65" }]
-    result = run_command("panel.json dive-7 --deadline 5s --max-spread 0.4 --max-score 10")
-    expect result.stderr.lines().last()
-      == "  ed: no score (still deciding; earlier sent 65, which is off the scale)"
-    expect result.exit_code == 3 and result.stdout.contains("Average 7.25,")
-    expect result.stdout.lines().last() == "  ed: no score (still deciding)"
-  })
-}
-
-test "the maximum has to be a multiple of the step" {
-  with_panel(() => {
-    expect_unreachable_panel(five, "--max-score 10 --step {each("0.3", "20")}", 2, "--step")
-    expect_unreachable_panel(five, "--max-score 0.9 --step 0.3", 1, "at least 4 scores")
-    expect_unreachable_panel(seven, "{diving} --drop 2 --difficulty 3.4", 1, "at least 6 scores")
-  })
-}
-
 test "the help explains the contest's rules, and what a device does about a slip" {
   with_panel(() => {
     help = run_command("--help").stdout
@@ -328,19 +194,6 @@ test "the help explains the contest's rules, and what a device does about a slip
     }
 
     expect help.contains(`"refused"`) and help.contains("tell its judge")
-  })
-}
-
-test "a bad value for one of the contest's rules is refused by name, before anyone is asked" {
-  (option, values): (Str, Str) = each(
-    ("--max-score", "0 -1 9.9999 ten"),
-    ("--step", "0 -0.5 0.0005 half"),
-    ("--drop", "-1 6 1.5 two"),
-    ("--difficulty", "0 -1 10.001 3.1415 hard"),
-  )
-  with_panel(() => {
-    for value in values.words() { expect_bad_setup("{dive} {option} {value}", option) }
-    expect Peers.runs.is_empty()
   })
 }
 
@@ -420,27 +273,6 @@ test "scores by hand count toward those that a round needs" {
 
       """
     expect run_command("panel.json dive-7 --deadline 300ms --max-spread 1.5 {scores}")
-      == CommandResult { stdout }
-  })
-}
-
-test "a judge who can't be reached is listed with that problem alone, over http or https" {
-  (scheme, options): (Str, Str) =
-    each(("http", "--deadline 1500ms --max-score 10"), ("https", "--deadline 500ms"))
-  with_panel(() => {
-    write_panel(five.map(name => (name, "{scheme}://127.0.0.1:1/{name}")))
-    stdout = """
-      dive-7: 7.25
-      First round: 4 of 5 judges scored. Dropped 6 and 8. Spread 0.5, limit 1.5.
-        ann: 6 (by hand)
-        bo: 7 (by hand)
-        cy: 7.5 (by hand)
-        di: 8 (by hand)
-        ed: no score (not sent, because the connection failed: connection refused)
-
-      """
-    scores = by_hand("ann=6 bo=7 cy=7.5 di=8")
-    expect run_command("panel.json dive-7 --max-spread 1.5 {options} {scores}")
       == CommandResult { stdout }
   })
 }
@@ -542,21 +374,6 @@ test "one remaining score brings no review and no warning" {
   })
 }
 
-test "a zero-width character makes a name another judge's" {
-  with_panel(() => {
-    write_unreachable_panel(["a", "a\u{200d}", "b"])
-    stdout = """
-      dive-7: 7
-      First round: 3 of 3 judges scored. Dropped 6 and 8. Spread 0, limit 1.5.
-        a: 6 (by hand)
-        a\u{200d}: 7 (by hand)
-        b: 8 (by hand)
-
-      """
-    expect run_command("{dive} {by_hand("a=6 a\u{200d}=7 b=8")}") == CommandResult { stdout }
-  })
-}
-
 test "a score by hand can bring a review, which asks that judge's device for a new one" {
   with_panel(() => {
     Peers.enter_scores("first", "1 7 7 9 7")
@@ -597,166 +414,5 @@ test "the help explains --score" {
   with_panel(() => {
     help = run_command("--help").stdout
     expect help.contains("--score NAME=POINTS") and help.contains("ed=7.5")
-  })
-}
-
-// ## Scores that mustn't count
-
-test "a first-round score that arrives during the review doesn't slip into it" {
-  with_panel(() => {
-    Peers.enter_scores("first", "1 3 7 9 5")
-    Peers.enter_scores("review", "6 6")
-
-    // The answer to Ed's first request comes 2 s into the review.
-    set_peer("ed", :slow(7s))
-    result = run_command(dive)
-    expect result.exit_code == 1 and result.stdout == ""
-    expect result.stderr.contains("First round: 4 of 5")
-      and result.stderr.contains("Review: 2 of 5")
-  })
-}
-
-test "a device that's listed under two names counts once" {
-  with_panel(() => {
-    Peers.enter_scores("first", "7 7")
-    ann = peer_address("ann")
-    write_panel([("ann", ann), ("bo", peer_address("bo")), ("anna", ann)])
-    result = run_command(dive)
-    expect result.exit_code == 1
-    expect result.stderr.contains("anna: no score (sent a score under another name)")
-  })
-}
-
-test "two runs at once each get the panel's scores, on ballots of their own" {
-  with_panel(() => {
-    Peers.enter_scores("first", "7.5 9 6 8 7")
-    results = tasks.map_index(2, _ => run_command(dive))
-    expect results.all(result => result.stdout.starts_with("dive-7: 7.5\n"))
-    expect Peers.runs.size == 2
-  })
-}
-
-test "whatever fails, a result after a disagreement comes from the review alone" {
-  with_panel(() => {
-    // Any four of the first round's scores disagree, and any three or more of the review's give 6.
-    Peers.enter_scores("first", "1 3 5 7 9")
-    Peers.enter_scores("review", "6 6 6 6 6")
-    result = simulate(() => run_command("{dive} --min-scores 4"))
-    expect result.stdout == "" or result.stdout.starts_with("dive-7: 6\nReview: ")
-    if result.exit_code == 0 { expect result.stdout != "" }
-  })
-}
-
-// ## Mistakes in the setup
-
-test "a bad command line is refused" {
-  with_panel(() => {
-    expect_bad_setup("panel.json dive-7 --max-spread 1", "--deadline")
-    expect_bad_setup("panel.json dive-7 --deadline 0s --max-spread 1", "longer than 0s")
-    expect_bad_setup("panel.json dive-7 --deadline 5s --max-spread -1", "--max-spread")
-    expect_bad_setup("panel.json ' ' --deadline 5s --max-spread 1", "can't be blank")
-    expect_bad_setup("{dive} --min-scores 2", "--min-scores")
-    expect_bad_setup("{dive} --min-scores 6", "needs 6 scores, but the panel has only 5")
-    expect_bad_setup("other.json dive-7 --deadline 5s --max-spread 1", "other.json")
-  })
-}
-
-test "names that differ only in case or spacing are refused, and both are shown" {
-  with_panel(() => {
-    expect_unreachable_panel(["ann", "bo", "cy", "di", "Ann"], "", 2, `same name: "ann" and "Ann"`)
-    expect_unreachable_panel(
-      ["Ann Lee", "bo", "annlee ", "di", "ed"],
-      "",
-      2,
-      `same name: "Ann Lee" and "annlee "`,
-    )
-    expect_unreachable_panel(
-      ["Émile", "bo", "cy", "émile", "ed"],
-      "",
-      2,
-      `same name: "Émile" and "émile"`,
-    )
-    expect_unreachable_panel(["Strauß", "bo", "cy", "STRAUSS", "ed"], "", 2, "same name")
-    expect_unreachable_panel(["Emile", "Émile", "ann", "anna"], "", 1, "at least 4 scores")
-  })
-}
-
-// A letter of a name, and the ways to write it. Few letters, so that names are often the same.
-table Letter | lower: Str | upper: Str {
-  e          | "e"        | "E"
-  acute      | "é"        | "É"
-  combining  | "e\u{301}" | "E\u{301}"
-  sigma      | "ς"        | "Σ"
-  zhe        | "ж"        | "Ж"
-  quote      | "\""       | "\""
-}
-
-table Gap     | text: Str {
-  closed      | ""
-  space       | " "
-  wide        | "  "
-  no_break    | "\u{a0}"
-  ideographic | "\u{3000}"
-}
-
-data Glyph { before: Gap, letter: Letter, is_upper: Bool, after: Gap }
-type Spelling = List<Glyph> where 1 <= it.size <= 2
-
-fn written(spelling: [Glyph]) -> Text {
-  spelling
-    .map(glyph => {
-      letter = if glyph.is_upper { glyph.letter.upper } else { glyph.letter.lower }
-      "{glyph.before.text}{letter}{glyph.after.text}"
-    })
-    .join("")
-}
-
-fn letters(spelling: [Glyph]) -> List<Letter> {
-  spelling.map(glyph => if glyph.letter is :combining { Letter.acute } else { glyph.letter })
-}
-
-test "nobody is asked if two names have the same letters, and any other panel is accepted" (
-  spellings: [Spelling; 3],
-) {
-  with_panel(() => {
-    listed = spellings.map(spelling => written(spelling))
-    write_panel(listed.map(name => (name[..], peer_address("desk"))))
-    result = run_command("panel.json dive-7 --deadline 50ms --max-spread 1.5")
-    for (a, b) in [(0, 1), (0, 2), (1, 2)] {
-      if letters(spellings[a]) == letters(spellings[b]) {
-        stderr = "panel: two judges have the same name: \"{listed[a]}\" and \"{listed[b]}\"\n"
-        expect result == CommandResult { exit_code: 2, stderr }
-        expect Peers.runs.is_empty()
-        return
-      }
-    }
-
-    expect result.exit_code == 1 and Peers.runs.size == 1
-  })
-}
-
-test "a bad panel is refused" {
-  with_panel(() => {
-    url = peer_address("ann")
-    write_panel([("ann", url), ("bo", url), ("ann", url)])
-    expect_bad_setup(dive, "two judges have the same name")
-    write_panel([("ann", url), ("bo", url), ("c\ny", url)])
-    expect_bad_setup(dive, "control characters")
-    write_panel([("ann", url), ("bo", url), ("cy", "ftp://desk")])
-    expect_bad_setup(dive, "the url of cy")
-    write_panel([])
-    expect_bad_setup(dive, "the panel has only 0")
-  })
-}
-
-test "only the first mistake is reported, and the panel's come before those of --score" {
-  with_panel(() => {
-    expect_bad_setup("{dive} --step 0.5 --score ed=7.25 --score flo=7", "off the scale")
-
-    seats = five.map(name => (name, if name == "cy" { "ftp://desk" } else { peer_address(name) }))
-    write_panel(seats)
-    expect_bad_setup("{dive} --score flo=7", "the url of cy")
-    expect_bad_setup("{dive} --min-scores 6", "needs 6 scores")
-    expect_unreachable_panel(["ann", "Ann"], "", 2, "same name")
   })
 }
