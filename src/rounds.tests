@@ -1,10 +1,19 @@
 import sim
-import ./scoring
-import ./fake_judges { FakeJudges, Move }
+import ./fake_judges {
+  ErraticJudge, FakeJudges, Move, Request, ReturningJudge, SlowJudge, Steps, TimedJudge, Turn,
+}
 
 with Judges = FakeJudges {}
 
 const review = Ballot { run: "r1", performance: "dive-7", round: :review }
+const out_of_ten = Scale { max_score: 10 }
+const diving = Scale { max_score: 10, step: 0.5 }
+
+type SlowMs = Int where 1 <= it <= 600_000
+type LongRoundMs = Int where 21 <= it <= 100_000
+type RoundMs = Int where 1 <= it <= 25_000
+type LeadMs = Int where 100 <= it <= 700
+type LagMs = Int where 0 <= it <= 20
 
 // Runs a round with a judge for each script, and returns their marks and how long it took.
 fn play(
@@ -21,39 +30,43 @@ fn play(
   (entries.map(entry => entry.mark), Clock.monotonic() - start)
 }
 
+// Runs a round for one judge, who is played by the caller's provider.
+fn play_alone(deadline: MonotonicTime, scale: Scale = Scale {}) -> Entry {
+  sim.set_max_delay(0ms)
+  [entry] = gather(["ann"], review, scale, deadline) else panic("each judge has one entry")
+  entry
+}
+
+data ErraticRound {
+  entry: Entry,
+  requests: List<Request>,
+  deadline: MonotonicTime,
+  ended: MonotonicTime,
+}
+
+// Runs a round, scored out of ten, for one judge who takes these turns.
+fn play_turns(turns: [Turn], time_allowed: Duration) -> ErraticRound {
+  deadline = Clock.monotonic() + time_allowed
+  with Judges = ErraticJudge { turns } {
+    entry = play_alone(deadline, out_of_ten)
+    ErraticRound { entry, requests: Judges.requests, deadline, ended: Clock.monotonic() }
+  }
+}
+
+fn slips_told_to(judge: Str) -> List<Score?> {
+  Judges.ask.calls.filter(call => call.args.judge == judge).map(call => call.args.slip)
+}
+
+// ## Whose scores count
+
 test "the judges are asked at once, and the round ends with the last score" {
   expect play([[:slow(2000, 7)], [:slow(1000, 8)], [:slow(2000, 9)]], 30s)
     == ([:scored(7), :scored(8), :scored(9)], 2s)
 }
 
-test "a judge who can't be reached or isn't ready is asked again" {
-  (marks, took) = play([[:down, :down, :down, :score(7)], [:not_ready, :score(8)]], 30s)
-  expect marks == [:scored(7), :scored(8)] and took < 1s
-}
-
 test "a judge who has scored isn't asked again" {
   expect play([[:score(7), :score(1)], [:slow(2000, 8)]], 30s).0 == [:scored(7), :scored(8)]
   expect Judges.ask.calls.size == 2
-}
-
-test "retries are paced, and go on until the deadline" {
-  expect play([[:down]], 10s) == ([:missing(:unreachable("refused"))], 10s)
-  expect 20 <= Judges.ask.calls.size <= 43
-}
-
-test "a silent judge holds up nobody, and is given up at the deadline" {
-  expect play([[:silent], [:score(8)]], 30s) == ([:missing(:no_answer), :scored(8)], 30s)
-}
-
-test "a request that's never answered is followed by another" {
-  expect play([[:silent, :score(7)]], 5s).0 == [:scored(7)]
-}
-
-test "a request that's overdue is reported as unanswered, until it brings a problem of its own" {
-  expect play([[:down, :silent]], each(3400ms, 5s)).0 == [:missing(:no_answer)]
-  with Judges = ErraticJudge { turns: List.filled(2, Turn { steps: 64, says: :not_ready }) } {
-    expect gather(["ann"], review, Scale {}, Clock.monotonic() + 6s)[0].mark == :missing(:not_ready)
-  }
 }
 
 test "of a judge's differing answers, the first to be read is final" {
@@ -63,189 +76,63 @@ test "of a judge's differing answers, the first to be read is final" {
   ) == ([:scored(7), :scored(8), :scored(9)], 8s)
 }
 
-test "a judge who is slow to answer every request still gets through" {
-  expect play([[:slow(10_000, 7)]], 30s).0 == [:scored(7)]
-}
-
-// A judge who needs `needed` for every request, and gives `excuse` for one that's cut off sooner.
-data SlowJudge { needed: Duration, excuse: Problem }
-
-SlowJudge is Judges {
-  fn ask(self, judge: Str, ballot: Ballot, _scale: Scale, _slip: Score?) -> Judges.ask {
-    if tasks.sleep(@needed) is not :woke { return :no_score(@excuse) }
-    :replied(Reply { ballot, judge, score: 7 })
+test "the first valid answer to any request is the score, and ends the round" (
+  turns: List<Turn>,
+  allowed: Steps,
+) {
+  ErraticRound { entry, requests, deadline, ended } = play_turns(turns, allowed * 100ms)
+  in_time = requests.filter(request => request.score is not none and request.due < deadline)
+  end = in_time.map(request => request.due).min() else deadline
+  expect ended == end
+  match entry.mark {
+    :scored(score) => expect in_time.any(request => request.due == end and request.score == score)
+    :missing(_) => expect in_time.is_empty()
   }
 }
 
-type SlowMs = Int where 1 <= it <= 600_000
+test "a first-round score is turned away from a review, and its judge can still score" {
+  expect play([[:first_round_score(1)], [:first_round_score(1), :score(8)]], 5s).0
+    == [:missing(:rejected(:other_ballot)), :scored(8)]
+}
+
+test "a judge can't score again from another seat" {
+  expect play([[:score(7)], [:signed_by("judge 0", 7)]], 5s).0
+    == [:scored(7), :missing(:rejected(:other_judge))]
+}
+
+// ## When a judge is asked next
+
+test "a judge who can't be reached or isn't ready is asked again" {
+  (marks, took) = play([[:down, :down, :down, :score(7)], [:not_ready, :score(8)]], 30s)
+  expect marks == [:scored(7), :scored(8)] and took < 1s
+}
+
+test "retries are paced, and go on until the deadline" {
+  expect play([[:down]], 10s) == ([:missing(:unreachable("refused"))], 10s)
+  expect 20 <= Judges.ask.calls.size <= 43
+}
+
+test "a request that's never answered is followed by another" {
+  expect play([[:silent, :score(7)]], 5s).0 == [:scored(7)]
+}
+
+test "a request that's overdue is reported as unanswered, until it brings a problem of its own" {
+  expect play([[:down, :silent]], each(3400ms, 5s)).0 == [:missing(:no_answer)]
+  late_turns = List.filled(2, Turn { steps: 64, says: :not_ready })
+  expect play_turns(late_turns, 6s).entry.mark == :missing(:not_ready)
+}
+
+test "a judge who is slow to answer every request still gets through" {
+  expect play([[:slow(10_000, 7)]], 30s).0 == [:scored(7)]
+}
 
 test "a slow judge gets through, whatever a request that's cut off looks like" (
   ms: SlowMs,
   excuse: Problem,
 ) {
-  sim.set_max_delay(0ms)
   needed = ms * 1ms
-
   with Judges = SlowJudge { needed, excuse } {
-    expect gather(["ann"], review, Scale {}, Clock.monotonic() + needed + 1ms)[0].mark == :scored(7)
-  }
-}
-
-// A judge whose score is entered at `entered`. Until then the device holds a request, or else says
-// that it's not ready. Its answer takes `lag` to come back.
-data TimedJudge { entered: MonotonicTime, holds: Bool, lag: Duration }
-
-TimedJudge is Judges {
-  fn ask(self, judge: Str, ballot: Ballot, _scale: Scale, _slip: Score?) -> Judges.ask {
-    early_by = max(@entered - Clock.monotonic(), 0s)
-    if tasks.sleep(@lag + if @holds { early_by } else { 0s }) is not :woke {
-      return :no_score(:no_answer)
-    }
-
-    if early_by > 0s and not @holds { return :no_score(:not_ready) }
-    :replied(Reply { ballot, judge, score: 7 })
-  }
-}
-
-type RoundMs = Int where 1 <= it <= 25_000
-type LeadMs = Int where 100 <= it <= 700
-type LagMs = Int where 0 <= it <= 20
-
-test "a score that's entered at least 0.1 s before the deadline counts" (
-  entered_ms: RoundMs,
-  lead_ms: LeadMs,
-  lag_ms: LagMs,
-  holds: Bool,
-) {
-  sim.set_max_delay(0ms)
-  for lead in [100ms, lead_ms * 1ms] {
-    entered = Clock.monotonic() + entered_ms * 1ms
-    with Judges = TimedJudge { entered, holds, lag: lag_ms * 1ms } {
-      expect gather(["ann"], review, Scale {}, entered + lead)[0].mark == :scored(7)
-    }
-  }
-}
-
-// What a device does with one request. Steps of 50 ms bring ties, with each other and the deadline.
-data Turn { steps: Steps, says: Says }
-type Steps = Int where 0 <= it <= 300
-type Says = score | not_ready | not_ready_at_once | first_round_score | off_scale | same_slip
-
-const out_of_ten = Scale { max_score: 10 }
-
-// A request, and when its answer is due, whether or not anyone is still listening by then.
-data Request {
-  sent: MonotonicTime,
-  told: Score?,  // the slip that it carried
-  due: MonotonicTime,
-  score: Score?,
-  slip: Score?,  // the score in its answer, if that's off the scale
-}
-
-// Takes the turns in order, and after them is never ready. Each request gets a different score,
-// unless it's the `same_slip`.
-shared type ErraticJudge { turns: List<Turn>, requests: List<Request> = [] }
-
-ErraticJudge is Judges {
-  fn ask(edit self, judge: Str, ballot: Ballot, _scale: Scale, told: Score?) -> Judges.ask {
-    turn = @turns.get(@requests.size) else Turn { steps: 0, says: :not_ready }
-    ms = if turn.says is :not_ready_at_once { 0 } else { turn.steps * 50 }
-    score: Score = scoring.Number.units(@requests.size)
-    slip: Score = if turn.says is :same_slip { 11 } else { score + 65 }
-    sent = Clock.monotonic()
-    @requests.push(Request {
-      sent,
-      told,
-      due: sent + ms * 1ms,
-      score: if turn.says is :score { score } else { none },
-      slip: if turn.says is :off_scale | :same_slip { slip } else { none },
-    })
-
-    Sim.delay(ms)
-    match turn.says {
-      :score => :replied(Reply { ballot, judge, score })
-      :first_round_score =>
-        :replied(Reply { ballot: Ballot { ..ballot, round: :first }, judge, score })
-      :off_scale | :same_slip => :replied(Reply { ballot, judge, score: slip })
-      :not_ready | :not_ready_at_once => :no_score(:not_ready)
-    }
-  }
-}
-
-test "the first valid answer to any request is the score, and ends the round" (
-  turns: List<Turn>,
-  allowed: Steps,
-) {
-  sim.set_max_delay(0ms)
-  deadline = Clock.monotonic() + allowed * 100ms
-  with Judges = ErraticJudge { turns } {
-    [entry] = gather(["ann"], review, out_of_ten, deadline) else panic("each judge has one entry")
-    in_time =
-      Judges.requests.filter(request => request.score is not none and request.due < deadline)
-    end = in_time.map(request => request.due).min() else deadline
-    expect Clock.monotonic() == end
-    match entry.mark {
-      :scored(score) => expect in_time.any(request => request.due == end and request.score == score)
-      :missing(_) => expect in_time.is_empty()
-    }
-  }
-}
-
-test "a request has the latest off-scale score that was read, whichever request that answered" (
-  turns: List<Turn>,
-) {
-  sim.set_max_delay(0ms)
-  with Judges = ErraticJudge { turns } {
-    _ = gather(["ann"], review, out_of_ten, Clock.monotonic() + 30s)
-    for at, request in Judges.requests {
-      slips = Judges.requests[..at].filter(earlier => earlier.slip is not none)
-
-      // What's due at the same instant may be read in either order.
-      last_read = slips.map(slip => slip.due).filter(due => due < request.sent).max()
-      latest = slips.filter(slip => slip.due == last_read or slip.due == request.sent)
-      match request.told {
-        some(score) => expect latest.any(slip => slip.slip == score)
-        none => expect last_read is none
-      }
-    }
-  }
-}
-
-test "a judge with no score has the latest slip that was read before the deadline" (
-  turns: List<Turn>,
-  allowed: Steps,
-) {
-  sim.set_max_delay(0ms)
-  deadline = Clock.monotonic() + allowed * 100ms
-  with Judges = ErraticJudge { turns } {
-    [entry] = gather(["ann"], review, out_of_ten, deadline) else panic("each judge has one entry")
-    if entry.mark is :scored(_) { return }
-
-    slips = Judges.requests.filter(request => request.slip is not none and request.due < deadline)
-    match slips.map(slip => slip.due).max() {
-      some(last) => expect slips.any(slip => slip.due == last and slip.slip == entry.slip)
-      none => expect entry.slip is none
-    }
-  }
-}
-
-test "a judge is told of an off-scale score within half a second, whichever request it answers" (
-  turns: List<Turn>,
-  allowed: Steps,
-) {
-  sim.set_max_delay(0ms)
-  with Judges = ErraticJudge { turns } {
-    _ = gather(["ann"], review, out_of_ten, Clock.monotonic() + allowed * 200ms)
-    for slipped in Judges.requests {
-      limit = slipped.due + 500ms
-      if slipped.slip is none or Clock.monotonic() <= limit { continue }
-
-      latest = Judges.requests.last_where(request => request.sent <= slipped.due)
-        else panic("the slip answers a request")
-      expect latest.told == slipped.slip or Judges.requests.any(request => {
-        slipped.due <= request.sent <= limit and request.told is not none
-      })
-    }
+    expect play_alone(Clock.monotonic() + needed + 1ms).mark == :scored(7)
   }
 }
 
@@ -253,79 +140,66 @@ test "until the last half second, a pause follows an answer, a new slip or a dou
   turns: List<Turn>,
   allowed: Steps,
 ) {
-  sim.set_max_delay(0ms)
-  deadline = Clock.monotonic() + allowed * 100ms
-  with Judges = ErraticJudge { turns } {
-    _ = gather(["ann"], review, out_of_ten, deadline)
-    var wait = 3s, longest = 100ms
-    for at, request in Judges.requests {
-      slips = Judges.requests[..at].filter(earlier => earlier.slip is not none)
+  ErraticRound { requests, deadline, ended, .. } = play_turns(turns, allowed * 100ms)
+  var wait = 3s, longest = 100ms
+  for at, request in requests {
+    slips = requests[..at].filter(earlier => earlier.slip is not none)
 
-      // Of two slips that are due just as a request is sent, one can't tell which came after it.
-      if slips.count(slip => slip.due == request.sent) > 1 { break }
+    // Of two slips that are due just as a request is sent, one can't tell which came after it.
+    if slips.count(slip => slip.due == request.sent) > 1 { break }
 
-      news = slips.filter(slip => slip.due >= request.sent and slip.slip != request.told)
-      waited_until = min(request.due, request.sent + wait)
-      pause_start = min(waited_until, news.map(slip => slip.due).min() else waited_until)
-      next = Judges.requests.get(at + 1)?.sent
-      expect (next else Clock.monotonic()) <= pause_start + longest
-      if next is some(sent) and sent < deadline - 500ms { expect sent >= pause_start + longest / 2 }
+    news = slips.filter(slip => slip.due >= request.sent and slip.slip != request.told)
+    waited_until = min(request.due, request.sent + wait)
+    pause_start = min(waited_until, news.map(slip => slip.due).min() else waited_until)
+    next = requests.get(at + 1)?.sent
+    expect (next else ended) <= pause_start + longest
+    if next is some(sent) and sent < deadline - 500ms { expect sent >= pause_start + longest / 2 }
 
-      if pause_start == request.sent + wait { wait = wait * 2 }
-      longest = min(longest * 2, 500ms)
-    }
+    if pause_start == request.sent + wait { wait = wait * 2 }
+    longest = min(longest * 2, 500ms)
   }
 }
 
-// Until `back_at`, the device is not ready after each of `delays` in turn, and loses any other
-// request. From then on it answers each new one with its score, after `lag`.
-shared type ReturningJudge {
-  delays: List<Steps?>,
-  back_at: MonotonicTime,
-  lag: Duration = 0s,
-  asked_at: List<MonotonicTime> = [],
-}
-
-ReturningJudge is Judges {
-  fn ask(edit self, judge: Str, ballot: Ballot, _scale: Scale, _slip: Score?) -> Judges.ask {
-    now = Clock.monotonic()
-    @asked_at.push(now)
-    if now >= @back_at {
-      Sim.delay(@lag.ms())
-      return :replied(Reply { ballot, judge, score: 7 })
+test "a score that's entered at least 0.1 s before the deadline counts" (
+  entered_ms: RoundMs,
+  lead_ms: LeadMs,
+  lag_ms: LagMs,
+  holds: Bool,
+) {
+  for lead in [100ms, lead_ms * 1ms] {
+    entered = Clock.monotonic() + entered_ms * 1ms
+    with Judges = TimedJudge { entered, holds, lag: lag_ms * 1ms } {
+      expect play_alone(entered + lead).mark == :scored(7)
     }
-
-    steps = if @delays.is_empty() { none } else { @delays.remove(0) }
-    Sim.delay(steps.map(count => count * 50) else 86_400_000)
-    :no_score(:not_ready)
   }
 }
-
-type LongRoundMs = Int where 21 <= it <= 100_000
 
 test "a device that's back a second before the deadline counts, whatever it did until then" (
   delays: List<Steps?>,
   allowed_ms: LongRoundMs,
   lag_ms: LagMs,
 ) {
-  sim.set_max_delay(0ms)
   deadline = Clock.monotonic() + allowed_ms * 1ms
   with Judges = ReturningJudge { delays, back_at: deadline - 1s, lag: lag_ms * 1ms } {
-    expect gather(["ann"], review, Scale {}, deadline)[0].mark == :scored(7)
+    expect play_alone(deadline).mark == :scored(7)
   }
 }
 
 test "a silent device is asked just once in the last second" (allowed_ms: LongRoundMs) {
-  sim.set_max_delay(0ms)
-
   // The fixed ones put a doubling wait's end in each part of that second.
   for allowed in [allowed_ms * 1ms, 3050ms, 3300ms, 3550ms, 3800ms, 4075ms] {
     deadline = Clock.monotonic() + allowed
     with Judges = ReturningJudge { delays: [], back_at: deadline } {
-      expect gather(["ann"], review, Scale {}, deadline)[0].mark == :missing(:no_answer)
+      expect play_alone(deadline).mark == :missing(:no_answer)
       expect Judges.asked_at.count(time => time >= deadline - 1s) == 1
     }
   }
+}
+
+// ## The end of a round
+
+test "a silent judge holds up nobody, and is given up at the deadline" {
+  expect play([[:silent], [:score(8)]], 30s) == ([:missing(:no_answer), :scored(8)], 30s)
 }
 
 test "a score counts just before the deadline, and not at it or after it" {
@@ -360,17 +234,17 @@ test "a deadline too far off for the clock leaves the round open" {
   expect play([[:down, :slow(2000, 7)]], Duration.from_ms(Int.max_value())).0 == [:scored(7)]
 }
 
-test "a first-round score is turned away from a review, and its judge can still score" {
-  expect play([[:first_round_score(1)], [:first_round_score(1), :score(8)]], 5s).0
-    == [:missing(:rejected(:other_ballot)), :scored(8)]
+test "an interrupted round ends at once, and gives no entries" {
+  delay = each(1s, 3020ms, 4s, 25s)  // By the last, the silent judge has four requests open.
+  start = Clock.monotonic()
+  expect tasks.cancel_when(
+    () => play([[:score(7)], [:silent], [:down], [:silent, :down]], 30s),
+    () => { _ = tasks.sleep(delay) },
+  ) fails Interrupted {}
+  expect Clock.monotonic() - start < delay + 100ms
 }
 
-test "a judge can't score again from another seat" {
-  expect play([[:score(7)], [:signed_by("judge 0", 7)]], 5s).0
-    == [:scored(7), :missing(:rejected(:other_judge))]
-}
-
-const diving = Scale { max_score: 10, step: 0.5 }
+// ## Slips
 
 test "a score that's off the scale isn't final, and its correction has the same deadline" {
   scripts: [List<Move>] = [
@@ -390,10 +264,6 @@ test "a score that's off the scale doesn't close the judge's other requests" {
     30s,
     diving,
   ) == ([:scored(6.5), :scored(7)], 6s)
-}
-
-fn slips_told_to(judge: Str) -> List<Score?> {
-  Judges.ask.calls.filter(call => call.args.judge == judge).map(call => call.args.slip)
 }
 
 test "a judge is told of their own latest off-scale score, for the rest of the round" {
@@ -422,12 +292,50 @@ test "a request that tells of a slip is repeated like any other, and closes no e
   expect marks == [:scored(6.5), :scored(7)] and took < 13s
 }
 
-test "an interrupted round ends at once, and gives no entries" {
-  delay = each(1s, 3020ms, 4s, 25s)  // By the last, the silent judge has four requests open.
-  start = Clock.monotonic()
-  expect tasks.cancel_when(
-    () => play([[:score(7)], [:silent], [:down], [:silent, :down]], 30s),
-    () => { _ = tasks.sleep(delay) },
-  ) fails Interrupted {}
-  expect Clock.monotonic() - start < delay + 100ms
+test "a request has the latest off-scale score that was read, whichever request that answered" (
+  turns: List<Turn>,
+) {
+  ErraticRound { requests, .. } = play_turns(turns, 30s)
+  for at, request in requests {
+    slips = requests[..at].filter(earlier => earlier.slip is not none)
+
+    // What's due at the same instant may be read in either order.
+    last_read = slips.map(slip => slip.due).filter(due => due < request.sent).max()
+    latest = slips.filter(slip => slip.due == last_read or slip.due == request.sent)
+    match request.told {
+      some(score) => expect latest.any(slip => slip.slip == score)
+      none => expect last_read is none
+    }
+  }
+}
+
+test "a judge is told of an off-scale score within half a second, whichever request it answers" (
+  turns: List<Turn>,
+  allowed: Steps,
+) {
+  ErraticRound { requests, ended, .. } = play_turns(turns, allowed * 200ms)
+  for slipped in requests {
+    limit = slipped.due + 500ms
+    if slipped.slip is none or ended <= limit { continue }
+
+    latest = requests.last_where(request => request.sent <= slipped.due)
+      else panic("the slip answers a request")
+    expect latest.told == slipped.slip or requests.any(request => {
+      slipped.due <= request.sent <= limit and request.told is not none
+    })
+  }
+}
+
+test "a judge with no score has the latest slip that was read before the deadline" (
+  turns: List<Turn>,
+  allowed: Steps,
+) {
+  ErraticRound { entry, requests, deadline, .. } = play_turns(turns, allowed * 100ms)
+  if entry.mark is :scored(_) { return }
+
+  slips = requests.filter(request => request.slip is not none and request.due < deadline)
+  match slips.map(slip => slip.due).max() {
+    some(last) => expect slips.any(slip => slip.due == last and slip.slip == entry.slip)
+    none => expect entry.slip is none
+  }
 }
