@@ -1,6 +1,10 @@
 #!/usr/bin/env python3
-"""Runs the built program, $PROGRAM, with real sockets, a real clock and real signals."""
+"""Runs the built program, $PROGRAM, with real sockets, a real clock and real signals.
+
+A device is a function of a ballot, which returns an Answer. Each case makes its own devices."""
+import collections
 import http.server
+import itertools
 import json
 import os
 import signal
@@ -8,38 +12,24 @@ import subprocess
 import threading
 import time
 
-PORT = int(os.environ["PORT"])
-held = threading.Semaphore(0)  # Counts the requests that are being held.
-release = threading.Event()
-flaky_runs = set()
+import program
+
+LARGEST = "9223372036854775.807"
+THREE_SEVENS = (
+    "dive-7: 7\nFirst round: 3 of 3 judges scored. Dropped 7 and 7. Spread 0, limit 1.5.\n"
+    "  j0: 7\n  j1: 7\n  j2: 7\n"
+)
+INTERRUPTED = "dive-7: no result, as the run was interrupted before the judging ended\n"
+
+# The body comes `lag` seconds after the response's headers.
+Answer = collections.namedtuple("Answer", "score lag", defaults=[0])
 
 
-class Device(http.server.BaseHTTPRequestHandler):
-    """The path is /NAME/FIRST/REVIEW. Each round has a score, "held" for a 7 after `release`,
-    "lagging" for a 7 that comes 3.5 s after the response's headers, or "flaky" for a 7 in answer to
-    any request but the first. "slip" is a 65, and then a 6.5 once that's been refused, and "top"
-    is the largest score."""
-
+class Handler(http.server.BaseHTTPRequestHandler):
     def do_POST(self):
         ballot = json.loads(self.rfile.read(int(self.headers["content-length"])))
-        _, judge, first, review = self.path.split("/")
-        score = first if ballot["round"] == "first" else review
-        lag = 0
-        if score == "lagging":
-            lag, score = 3.5, 7
-        elif score == "flaky":
-            if ballot["run"] not in flaky_runs:
-                flaky_runs.add(ballot["run"])
-                time.sleep(60)
-            score = 7
-        elif score == "slip":
-            score = 6.5 if ballot.get("refused") == 65 else 65
-        elif score == "held":
-            held.release()
-            release.wait(60)
-            score = 7
-        elif score == "top":
-            score = "9223372036854775.807"
+        judge = self.path.split("/")[-1]
+        score, lag = program.devices[self.path](ballot)
         body = f'{{"ballot": {json.dumps(ballot)}, "judge": "{judge}", "score": {score}}}'.encode()
         try:
             self.send_response(200)
@@ -58,21 +48,55 @@ class Server(http.server.ThreadingHTTPServer):
     request_queue_size = 1024
 
 
-def start(scripts, deadline, stdout=subprocess.PIPE, rules=""):
-    judges = [
-        {"name": f"j{seat}", "url": f"http://127.0.0.1:{PORT}/j{seat}/{script}"}
-        for seat, script in enumerate(scripts)
-    ]
-    with open("panel.json", "w") as file:
-        json.dump({"judges": judges}, file)
-    return start_with("panel.json", deadline, stdout, rules)
+def gives(first, review=7):
+    return lambda ballot: Answer(first if ballot["round"] == "first" else review)
 
 
-def start_with(panel, deadline, stdout=subprocess.PIPE, rules=""):
-    command = [os.environ["PROGRAM"], panel, "dive-7", "--max-spread", "1.5", *rules.split()]
-    return subprocess.Popen(
-        command + ["--deadline", deadline], stdout=stdout, stderr=subprocess.PIPE, text=True
-    )
+def lagging(_ballot):
+    return Answer(7, lag=3.5)
+
+
+def slipping(ballot):
+    return Answer(6.5 if ballot.get("refused") == 65 else 65)
+
+
+def losing_its_first_request():
+    asked = itertools.count()
+
+    def device(_ballot):
+        if next(asked) == 0:
+            time.sleep(60)
+        return Answer(7)
+
+    return device
+
+
+class Holder:
+    """A device that holds each request until it's released, and then gives 7."""
+
+    def __init__(self):
+        self.requests = threading.Semaphore(0)
+        self.released = threading.Event()
+
+    def __call__(self, _ballot):
+        self.requests.release()
+        self.released.wait(60)
+        return Answer(7)
+
+    def release(self):
+        self.released.set()
+
+    def wait_for_requests(self, count):
+        assert all(self.requests.acquire(timeout=20) for _ in range(count))
+
+    def expect_no_more_requests(self):
+        assert not self.requests.acquire(blocking=False)
+
+
+def start(devices, deadline, options="", stdout=subprocess.PIPE):
+    """The judges are j0, j1 and so on."""
+    panel = {f"j{seat}": device for seat, device in enumerate(devices)}
+    return program.start(program.write_panel(panel), deadline, options, stdout)
 
 
 def expect(process, code, stdout_start=None, stderr_part=""):
@@ -97,122 +121,155 @@ def full_pipe():
 def interrupt_stuck_result():
     """Sends Ctrl-C once the judging has ended, while the result is waiting for its reader."""
     reader, writer = full_pipe()
-    release.set()
-    process = start(["held/held"] * 3, "30s", stdout=writer)
+    holder = Holder()
+    holder.release()
+    process = start([holder] * 3, "30s", stdout=writer)
     os.close(writer)
-    assert all(held.acquire(timeout=20) for _ in range(3))
+    holder.wait_for_requests(3)
     time.sleep(2)
     process.send_signal(signal.SIGINT)
     time.sleep(0.2)
     return process, os.fdopen(reader)
 
 
-threading.Thread(target=Server(("127.0.0.1", PORT), Device).serve_forever, daemon=True).start()
+def check_review_settles_or_is_flagged():
+    settling = [gives(1, 6), gives(3, 6.5), gives(7, 7), gives(9, 8)]
+    expect(start(settling, "30s"), 0, "dive-7: 6.75\nReview", "a review is open")
+    expect(start([gives(score, score) for score in [1, 3, 7, 9]], "30s"), 3, "dive-7: FLAGGED")
 
-# A review settles a disagreement, or is flagged.
-expect(start(["1/6", "3/6.5", "7/7", "9/8"], "30s"), 0, "dive-7: 6.75\nReview", "a review is open")
-expect(start(["1/1", "3/3", "7/7", "9/9"], "30s"), 3, "dive-7: FLAGGED")
 
-# A very large panel.
-expect(start(["7/7"] * 500, "40s"), 0, "dive-7: 7\nFirst round: 500 of 500")
+def check_large_panel():
+    expect(start([gives(7)] * 500, "40s"), 0, "dive-7: 7\nFirst round: 500 of 500")
+    expect(
+        start([slipping] * 500, "40s", "--max-score 10 --step 0.5 --drop 5 --difficulty 3.4"),
+        0,
+        "dive-7: 6.5\nPoints: 66.30 at difficulty 3.4.\nFirst round: 500 of 500",
+    )
+    expect(
+        start([gives(LARGEST)] * 500, "40s", "--step 0.001 --drop 0 --difficulty 10"),
+        0,
+        f"dive-7: {LARGEST}\nPoints: 276701161105643274.21 at difficulty 10.\n",
+    )
 
-# All of its judges slip and are corrected, or all give the largest score.
-expect(
-    start(["slip/7"] * 500, "40s", rules="--max-score 10 --step 0.5 --drop 5 --difficulty 3.4"),
-    0,
-    "dive-7: 6.5\nPoints: 66.30 at difficulty 3.4.\nFirst round: 500 of 500",
-)
-expect(
-    start(["top/7"] * 500, "40s", rules="--step 0.001 --drop 0 --difficulty 10"),
-    0,
-    "dive-7: 9223372036854775.807\nPoints: 276701161105643274.21 at difficulty 10.\n",
-)
 
-# All of its scores are given by hand, and no device is asked unless they bring a review.
-by_hand = " ".join(f"--score j{seat}=9223372036854775.807" for seat in range(500))
-expect(
-    start(["held/held"] * 500, "40s", rules=by_hand),
-    0,
-    "dive-7: 9223372036854775.807\nFirst round: 500 of 500",
-)
-assert not held.acquire(blocking=False)
+def check_large_panel_by_hand():
+    """No device is asked unless the scores bring a review."""
+    holder = Holder()
+    agreeing = " ".join(f"--score j{seat}={LARGEST}" for seat in range(500))
+    expect(start([holder] * 500, "40s", agreeing), 0, f"dive-7: {LARGEST}\nFirst round: 500 of 500")
+    holder.expect_no_more_requests()
 
-by_hand = " ".join(f"--score j{seat}={seat}" for seat in range(500))
-expect(
-    start(["7/6"] * 500, "40s", rules=by_hand),
-    0,
-    "dive-7: 6\nReview: 500 of 500",
-    "j499: 499 (by hand)",
-)
+    differing = " ".join(f"--score j{seat}={seat}" for seat in range(500))
+    expect(
+        start([gives(7, 6)] * 500, "40s", differing),
+        0,
+        "dive-7: 6\nReview: 500 of 500",
+        "j499: 499 (by hand)",
+    )
 
-# A device that's slow partway through every answer gets through, and until then isn't called wrong.
-expect(start(["7/7", "7/7", "lagging/7"], "6s"), 0, "dive-7: 7\nFirst round: 3 of 3")
-expect(start(["7/7", "7/7", "lagging/7"], "3400ms"), 1, stderr_part="didn't answer in time")
 
-# A judge whose first request dies is asked again, and that request doesn't keep the round open.
-began = time.monotonic()
-expect(start(["7/7", "7/7", "flaky/7"], "30s"), 0, "dive-7: 7\nFirst round: 3 of 3")
-assert 3 <= time.monotonic() - began < 6
+def check_lagging_device():
+    """It stalls partway through every answer, but counts, and until then isn't called wrong."""
+    devices = [gives(7), gives(7), lagging]
+    expect(start(devices, "6s"), 0, "dive-7: 7\nFirst round: 3 of 3")
+    expect(start(devices, "3400ms"), 1, stderr_part="didn't answer in time")
 
-# Ctrl-C ends the run by that signal, with no result.
-process = start(["7/7"] * 4 + ["held/held"], "30s")
-assert held.acquire(timeout=20)
-process.send_signal(signal.SIGINT)
-expect(process, -signal.SIGINT, stderr_part="interrupted")
 
-# The round lasts until the deadline, and goes on without the judge who is silent.
-began = time.monotonic()
-expect(start(["7/7"] * 4 + ["held/held"], "2s"), 0, "dive-7: 7\nFirst round: 4 of 5")
-assert 2 <= time.monotonic() - began < 10
+def check_lost_request():
+    """The judge is asked again, and the request that died doesn't keep the round open."""
+    began = time.monotonic()
+    devices = [gives(7), gives(7), losing_its_first_request()]
+    expect(start(devices, "30s"), 0, "dive-7: 7\nFirst round: 3 of 3")
+    assert 3 <= time.monotonic() - began < 6
 
-# That judge was asked at the start, and once more in the last second.
-assert all(held.acquire(timeout=20) for _ in range(2)) and not held.acquire(blocking=False)
 
-# A program that's suspended past the deadline doesn't count the late scores that it wakes to find.
-process = start(["held/held"] * 3, "2s")
-assert all(held.acquire(timeout=20) for _ in range(3))
-process.send_signal(signal.SIGSTOP)
-time.sleep(2.1)
-release.set()
-time.sleep(0.3)
-process.send_signal(signal.SIGCONT)
-expect(process, 1, stderr_part="0 of 3 judges scored")
+def check_silent_device():
+    """The round lasts until the deadline, and goes on without that judge."""
+    holder = Holder()
+    began = time.monotonic()
+    expect(start([gives(7)] * 4 + [holder], "2s"), 0, "dive-7: 7\nFirst round: 4 of 5")
+    assert 2 <= time.monotonic() - began < 10
 
-# Ctrl-C around the last score gives the whole result or the explanation, never both or neither.
-WHOLE = (
-    "dive-7: 7\nFirst round: 3 of 3 judges scored. Dropped 7 and 7. Spread 0, limit 1.5.\n"
-    "  j0: 7\n  j1: 7\n  j2: 7\n"
-)
-INTERRUPTED = "dive-7: no result, as the run was interrupted before the judging ended\n"
-for step in range(200):
-    release.clear()
-    process = start(["7/7", "7/7", "held/held"], "30s")
-    assert held.acquire(timeout=20)
-    release.set()
-    time.sleep(step * 5e-6)
+    # It was asked at the start, and once more in the last second.
+    holder.wait_for_requests(2)
+    holder.expect_no_more_requests()
+
+
+def check_suspension_past_the_deadline():
+    """The program doesn't count the late scores that it wakes to find."""
+    holder = Holder()
+    process = start([holder] * 3, "2s")
+    holder.wait_for_requests(3)
+    process.send_signal(signal.SIGSTOP)
+    time.sleep(2.1)
+    holder.release()
+    time.sleep(0.3)
+    process.send_signal(signal.SIGCONT)
+    expect(process, 1, stderr_part="0 of 3 judges scored")
+
+
+def check_ctrl_c_in_a_round():
+    """The run ends by that signal, with no result."""
+    holder = Holder()
+    process = start([gives(7)] * 4 + [holder], "30s")
+    holder.wait_for_requests(1)
     process.send_signal(signal.SIGINT)
-    ending = (*process.communicate(timeout=20), process.returncode)
-    assert ending in [(WHOLE, "", 0), ("", INTERRUPTED, -signal.SIGINT)], ending
+    expect(process, -signal.SIGINT, stderr_part="interrupted")
 
-# A signal is explained too while the panel's file is still coming, as from `<(curl …)`.
-os.mkfifo("panel.pipe")
-for kind in [signal.SIGINT, signal.SIGTERM, signal.SIGHUP]:
-    process = start_with("panel.pipe", "30s")
-    with open("panel.pipe", "wb", buffering=0) as pipe:  # This waits for the program to open it.
-        pipe.write(b'{"judges": [')
-        process.send_signal(kind)
-        ending = (*process.communicate(timeout=5), process.returncode)
-    assert ending == ("", INTERRUPTED, -kind), ending
 
-# Once the judging has ended, Ctrl-C doesn't lose a result that's read late, or that's never read.
-process, reader = interrupt_stuck_result()
-assert reader.read().lstrip(".") == WHOLE and process.wait(timeout=20) == 0
+def check_ctrl_c_around_the_last_score():
+    """There's the whole result or the explanation, never both or neither."""
+    for step in range(200):
+        holder = Holder()
+        process = start([gives(7), gives(7), holder], "30s")
+        holder.wait_for_requests(1)
+        holder.release()
+        time.sleep(step * 5e-6)
+        process.send_signal(signal.SIGINT)
+        ending = (*process.communicate(timeout=20), process.returncode)
+        assert ending in [(THREE_SEVENS, "", 0), ("", INTERRUPTED, -signal.SIGINT)], ending
 
-process, reader = interrupt_stuck_result()
-_, stderr = process.communicate(timeout=20)
-assert process.returncode == 4, (process.returncode, stderr)
 
-# The runtime adds a line after these, to say that the write ran out of time.
-STUCK = 'panel: couldn\'t write the result: "standard output": it was stopped\n'
-assert stderr.startswith(STUCK + WHOLE), stderr
-assert reader.read().lstrip(".") == ""
+def check_signal_while_reading_the_panel():
+    """It's explained too while the panel's file is still coming, as from `<(curl …)`."""
+    os.mkfifo("panel.pipe")
+    for kind in [signal.SIGINT, signal.SIGTERM, signal.SIGHUP]:
+        process = program.start("panel.pipe", "30s")
+        with open("panel.pipe", "wb", buffering=0) as pipe:  # This waits for its reader.
+            pipe.write(b'{"judges": [')
+            process.send_signal(kind)
+            ending = (*process.communicate(timeout=5), process.returncode)
+        assert ending == ("", INTERRUPTED, -kind), ending
+
+
+def check_ctrl_c_keeps_a_result_that_is_read_late():
+    process, reader = interrupt_stuck_result()
+    assert reader.read().lstrip(".") == THREE_SEVENS and process.wait(timeout=20) == 0
+
+
+def check_ctrl_c_keeps_a_result_that_is_never_read():
+    process, reader = interrupt_stuck_result()
+    _, stderr = process.communicate(timeout=20)
+    assert process.returncode == 4, (process.returncode, stderr)
+
+    # The runtime adds a line after these, to say that the write ran out of time.
+    stuck = 'panel: couldn\'t write the result: "standard output": it was stopped\n'
+    assert stderr.startswith(stuck + THREE_SEVENS), stderr
+    assert reader.read().lstrip(".") == ""
+
+
+server = Server(("127.0.0.1", program.PORTS["http"]), Handler)
+threading.Thread(target=server.serve_forever, daemon=True).start()
+
+check_review_settles_or_is_flagged()
+check_large_panel()
+check_large_panel_by_hand()
+check_lagging_device()
+check_lost_request()
+check_silent_device()
+check_suspension_past_the_deadline()
+check_ctrl_c_in_a_round()
+check_ctrl_c_around_the_last_score()
+check_signal_while_reading_the_panel()
+check_ctrl_c_keeps_a_result_that_is_read_late()
+check_ctrl_c_keeps_a_result_that_is_never_read()

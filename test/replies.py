@@ -6,21 +6,20 @@ A device is a function of a request's body, which yields the pieces of its respo
 import collections
 import concurrent.futures
 import itertools
-import json
 import os
 import socketserver
 import ssl
 import subprocess
 import threading
 import time
-import uuid
 
-PORTS = {"http": int(os.environ["PORT"]), "https": int(os.environ["PORT"]) + 1}
+import program
+from program import PORTS
+
 FOUR = {"ann": 6, "bo": 7, "cy": 7.5, "di": 8}
 INVALID = "no score (sent a reply that isn't a valid score)"
 CHUNKED = b"transfer-encoding: chunked\r\n"
 LIMIT = 65_536
-devices = {}  # by path
 
 
 class Handler(socketserver.StreamRequestHandler):
@@ -28,7 +27,7 @@ class Handler(socketserver.StreamRequestHandler):
         try:
             _, path, _ = self.rfile.readline().decode().split()
             headers = dict(line.split(b":", 1) for line in iter(self.rfile.readline, b"\r\n"))
-            for piece in devices[path](self.rfile.read(int(headers[b"content-length"]))):
+            for piece in program.devices[path](self.rfile.read(int(headers[b"content-length"]))):
                 self.wfile.write(piece)
         except (OSError, ValueError):
             pass  # The program has closed the connection.
@@ -97,20 +96,8 @@ def run(ed, deadline="1s", others=at_once, scheme="http"):
 
 
 def run_panel(panel, deadline, scheme):
-    run_id = uuid.uuid4().hex
-    judges = []
-    for name, device in panel.items():
-        path = f"/{run_id}/{name}"
-        devices[path] = device
-        judges.append({"name": name, "url": f"{scheme}://127.0.0.1:{PORTS[scheme]}{path}"})
-    with open(run_id, "w") as file:
-        json.dump({"judges": judges}, file)
-
-    command = [os.environ["PROGRAM"], run_id, "dive-7", "--max-spread", "1.5"]
-    process = subprocess.Popen(
-        command + ["--deadline", deadline], stdout=subprocess.PIPE, stderr=subprocess.STDOUT
-    )
-    lines = process.stdout.read().decode().splitlines()
+    process = program.start(program.write_panel(panel, scheme), deadline, stderr=subprocess.STDOUT)
+    lines = process.stdout.read().splitlines()
     _, status, usage = os.wait4(process.pid, 0)
     return Run(os.waitstatus_to_exitcode(status), lines, usage.ru_utime + usage.ru_stime)
 
