@@ -10,10 +10,10 @@
    asked or waited for in that round. A review asks every device, and its result comes from their
    review scores alone, so no first-round score fills a gap or slips in late.
 4. **A score that's given in time counts.** A valid answer that's read before the deadline is never
-   lost, and nothing that's read later counts. No device can keep the round open, or lose another
-   judge's score. A device's score is read in time if, from one second before the deadline, it
-   answers each new request with it within 20 ms. That costs a silent device at most one more
-   request.
+   lost, and nothing that's read later counts. Whatever one device sends, it can't keep the
+   round open or stop the others' scores from counting. A device's score is read in time if, from
+   one second before the deadline, it answers each new request with it within 20 ms. That costs a
+   silent device at most one more request.
 5. **A score that's off the scale, a slip, never counts,** and never stops its correction from
    counting. A request carries `refused` exactly when a slip has been read from that judge in that
    round, and it's the latest one. Whichever request a slip answers, such a request follows within
@@ -31,7 +31,6 @@
 
 ## Other rules
 Asking the judges:
-- A round ends early only when every judge has scored.
 - Scores that are unread at the deadline are late, even if the command was suspended, as by Ctrl-Z.
 - A device that always needs over 2 s to accept a connection isn't reached.
 - Each open request has a connection, so a silent judge has five by the end of a 30 s round. A panel
